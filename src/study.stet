@@ -1,0 +1,190 @@
+// Reads a study from CSV, and splits the outcomes from the rest as it does.
+import csv
+import sha256
+import unicode
+import ./number { Number }
+import ./roster { Child, Roster }
+
+// Each outcome that isn't blank, by the child's id.
+pub type Outcomes = Map<Text, Number>
+
+pub data Study { roster: Roster, outcomes: Outcomes }
+
+// The names of the columns to read. Any others are ignored.
+pub data Columns {
+  id: Text,
+  school: Text,
+  joined: Text,
+  outcome: Text,
+  numbers: List<Text>,
+  categories: List<Text>,
+}
+
+pub type Problem =
+  | not_utf8
+  | bad_row(line: Int, kind: csv.ErrorKind)
+  | no_such_column(name: Text)
+  | column_used_twice(name: Text)
+  | bad_cell(line: Int, column: Text, flaw: Flaw)
+
+pub table Flaw  | message: LogLine {
+  blank         | "it can't be blank"
+  repeated_id   | "an earlier row has the same id"
+  not_yes_or_no | "expected yes or no, true or false, or 1 or 0"
+  not_a_number  | "expected a number from -1,000,000,000 to 1,000,000,000, or a blank"
+}
+
+Problem is Shown {
+  fn text(self) -> LogLine {
+    match self {
+      :not_utf8 => "the file isn't UTF-8 text"
+      :bad_row(line, kind) => "line {line}: {kind.message()}"
+      :no_such_column(name) => "there's no column named {name}"
+      :column_used_twice(name) => "column {name} is used for two things"
+      :bad_cell(line, column, flaw) => "line {line}, column {column}: {flaw.message}"
+    }
+  }
+}
+
+// Where each column is in a row.
+pub type Layout {
+  id: Size,
+  school: Size,
+  joined: Size,
+  outcome: Size,
+  numbers: List<Size>,
+  categories: List<Size>,
+}
+  // The outcome's column is read as nothing else.
+  claim @outcome != @id and @outcome != @school and @outcome != @joined
+  claim not @numbers.has(@outcome) and not @categories.has(@outcome)
+
+fn Layout.new(header: [Text], columns: Columns) -> Layout {
+  var used = List<Size>()
+  id = assign_column(header, columns.id, edit used)
+  school = assign_column(header, columns.school, edit used)
+  joined = assign_column(header, columns.joined, edit used)
+  numbers = assign_columns(header, columns.numbers, edit used)
+  categories = assign_columns(header, columns.categories, edit used)
+  outcome = assign_column(header, columns.outcome, edit used)
+  Layout { id, school, joined, outcome, numbers, categories }
+}
+
+// Finds a column that has no use yet, and marks it as used.
+fn assign_column(header: [Text], name: Str, edit used: List<Size>) -> Size {
+  position = header.find_where(each => each == name) else fail Problem.no_such_column(name)
+  if used.has(position) { fail Problem.column_used_twice(name) }
+  used.push(position)
+  position
+}
+
+fn assign_columns(header: [Text], names: [Text], edit used: List<Size>) -> List<Size> {
+  claim if succeeds { used == old used + result }
+
+  var positions = List<Size>()
+  for name in names { positions.push(assign_column(header, name, edit used)) }
+  positions
+}
+
+pub data Cell { position: Size, text: Text }
+
+// The part of a row that describes the child.
+pub data ChildCells {
+  id: Cell,
+  school: Cell,
+  joined: Cell,
+  numbers: List<Cell>,
+  categories: List<Cell>,
+}
+
+fn cell_at(row: [Text], position: Size) -> Cell { Cell { position, text: row[position] } }
+
+fn Layout.child_cells(self, row: [Text]) -> ChildCells {
+  ChildCells {
+    id: cell_at(row, @id),
+    school: cell_at(row, @school),
+    joined: cell_at(row, @joined),
+    numbers: @numbers.map(position => cell_at(row, position)),
+    categories: @categories.map(position => cell_at(row, position)),
+  }
+}
+
+// Two rows that differ only in their outcomes describe the same child.
+pub proof fn child_ignores_outcome(layout: Layout, row: [Text], other: [Text]) {
+  require row.size == other.size
+  require every at in 0..row.size { at == layout.outcome or row[at] == other[at] }
+
+  claim if layout.child_cells(row) returns cells {
+    if layout.child_cells(other) returns other_cells { cells == other_cells }
+  }
+}
+
+type BadCell { position: Size, flaw: Flaw }
+
+fn read_name(cell: Cell) -> Text {
+  if cell.text.is_empty() { fail BadCell { position: cell.position, flaw: :blank } }
+  cell.text
+}
+
+fn read_yes_or_no(cell: Cell) -> Bool {
+  match cell.text.lower_ascii() {
+    "yes" | "y" | "true" | "1" => true
+    "no" | "n" | "false" | "0" => false
+    else => fail BadCell { position: cell.position, flaw: :not_yes_or_no }
+  }
+}
+
+fn read_number(cell: Cell) -> Number? {
+  if cell.text.is_empty() { return none }
+  number.parse(cell.text) else fail BadCell { position: cell.position, flaw: :not_a_number }
+}
+
+fn read_child(cells: ChildCells) -> Child {
+  Child {
+    id: read_name(cells.id),
+    school: read_name(cells.school),
+    joined: read_yes_or_no(cells.joined),
+    numbers: cells.numbers.map(cell => read_number(cell)),
+    categories: cells.categories.map(cell => cell.text),
+  }
+}
+
+// Ties in the matching go to the earlier child. But files are often sorted by outcome, and are
+// sometimes given their ids afterward, so neither the rows' order nor the ids' may decide a tie.
+fn in_neutral_order(take children: List<Child>) -> List<Child> {
+  var keyed = List<([u8; 32], Child)>()
+  for child in take children { keyed.push((sha256.sha256(child.id), child)) }
+  keyed.sort_with((first, second) => first.0[..] < second.0[..])
+
+  var ordered = List<Child>()
+  for (_, child) in take keyed { ordered.push(child) }
+  ordered
+}
+
+pub fn parse(text: Str, columns: Columns) -> Study {
+  var reader = csv.named_reader(text, ',')
+  reader.rename_columns(name => unicode.trim(name))
+  layout = Layout(reader.names, columns)
+
+  var children = List<Child>(), ids = Set<Text>(), outcomes = Map<Text, Number>()
+  while reader.next() {
+    row = reader.row.map(cell => Text(unicode.trim(cell)))
+    {
+      child = read_child(layout.child_cells(row))
+      if not ids.add(child.id) { fail BadCell { position: layout.id, flaw: :repeated_id } }
+      if read_number(cell_at(row, layout.outcome)) is some(outcome) { outcomes[child.id] = outcome }
+
+      children.push(child)
+    } catch BadCell(bad) {
+      fail Problem.bad_cell(reader.line, reader.names[bad.position], bad.flaw)
+    }
+  }
+
+  roster = Roster {
+    number_names: columns.numbers,
+    category_names: columns.categories,
+    children: in_neutral_order(children),
+  }
+
+  Study { roster, outcomes }
+}

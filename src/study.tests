@@ -1,0 +1,55 @@
+const columns = Columns {
+  id: "id",
+  school: "school",
+  joined: "joined",
+  outcome: "outcome",
+  numbers: ["prior"],
+  categories: ["lunch"],
+}
+
+const header = "id,school,joined,prior,lunch,outcome\n"
+
+test "columns are found by name, cells are trimmed, and other columns are ignored" {
+  study = parse(
+    "\u{feff}outcome, lunch ,note,prior,joined,school,id\r\n7,free,hi, 1.5 ,Yes,\"Oak, East\",a\r\n",
+    columns,
+  )
+
+  expect study.roster.children
+    == [Child { id: "a", school: "Oak, East", joined: true, numbers: [1.5], categories: ["free"] }]
+  expect study.outcomes.size == 1 and study.outcomes.get("a") == 7
+}
+
+test "a background or an outcome may be blank" {
+  study = parse(header + "a,Oak,0,,,\n", columns)
+  expect study.roster.children
+    == [Child { id: "a", school: "Oak", joined: false, numbers: [none], categories: [""] }]
+  expect study.outcomes.is_empty()
+}
+
+test "a bad cell is refused, with its line and column" {
+  good = header + "a,Oak,yes,1,free,2\n"
+  expect parse(good + ",Oak,no,1,free,2", columns) fails :bad_cell(3, "id", :blank)
+  expect parse(good + "a ,Elm,no,1,free,2", columns) fails :bad_cell(3, "id", :repeated_id)
+  expect parse(good + "b,,no,1,free,2", columns) fails :bad_cell(3, "school", :blank)
+  expect parse(good + "b,Oak,,1,free,2", columns) fails :bad_cell(3, "joined", :not_yes_or_no)
+  expect parse(good + "b,Oak,no,NA,free,2", columns) fails :bad_cell(3, "prior", :not_a_number)
+  expect parse(good + "b,Oak,no,1,free,B+", columns) fails :bad_cell(3, "outcome", :not_a_number)
+}
+
+test "the outcome's column can't be used for anything else" {
+  name = each("id", "school", "joined", "prior", "lunch")
+  expect parse(header, Columns { ..columns, outcome: name }) fails :column_used_twice(_)
+}
+
+test "a missing column is refused" {
+  expect parse("id,school,joined,lunch,outcome\n", columns) fails :no_such_column("prior")
+  expect parse("", columns) fails :no_such_column("id")
+}
+
+test "the children's order follows neither the rows nor the ids" {
+  rows = ["1", "2", "3", "4"].map(id => "{id},Oak,yes,1,free,{id}\n")
+  ordered = each(rows, rows.reversed())
+  children = parse(header + ordered.join(""), columns).roster.children
+  expect children.map(child => child.id) == ["4", "3", "1", "2"]
+}
