@@ -1,0 +1,176 @@
+// Decides whether two groups of children are balanced. The verdict uses exact arithmetic, and
+// floats are only for display.
+import big { Integer }
+import ./measure { Measure }
+import ./number { Number }
+import ./roster { Child }
+
+pub type Hundredths = Decimal(2)
+
+// How far apart two averages may be, in standard deviations. Beyond 0.25, no common standard calls
+// the groups comparable.
+pub type GapLimit = Hundredths where 0 <= it <= 0.25, "must be from 0 to 0.25"
+
+// Positions in the roster.
+pub data Groups { participants: List<Size>, nonparticipants: List<Size> }
+
+pub type Verdict = balanced | averages_differ | spreads_differ | no_values
+
+// The rule, as README.md gives it. To keep to whole numbers, each average is multiplied by both
+// groups' sizes, and each variance by the square of that.
+spec fn total(group: [Number]) -> Int { group.sum(value => value.units) }
+
+spec fn total_of_squares(group: [Number]) -> Int { group.sum(value => value.units * value.units) }
+
+spec fn scaled_average(group: [Number], other: [Number]) -> Int { total(group) * other.size }
+
+spec fn scaled_variance(group: [Number], other: [Number]) -> Int {
+  (total_of_squares(group) * group.size - total(group) * total(group)) * other.size * other.size
+}
+
+spec fn averages_are_close(a: [Number], b: [Number], limit: GapLimit) -> Bool {
+  gap = scaled_average(a, b) - scaled_average(b, a)
+  variances = scaled_variance(a, b) + scaled_variance(b, a)
+
+  // gap² ≤ (limit.units / 100)² × variances / 2
+  gap * gap * 20_000 <= variances * (limit.units * limit.units)
+}
+
+spec fn spreads_are_close(a: [Number], b: [Number]) -> Bool {
+  scaled_variance(a, b) <= 2 * scaled_variance(b, a)
+    and scaled_variance(b, a) <= 2 * scaled_variance(a, b)
+}
+
+spec fn are_alike(a: [Number], b: [Number], limit: GapLimit, compares_spreads: Bool) -> Bool {
+  a.size > 0
+    and b.size > 0
+    and averages_are_close(a, b, limit)
+    and (not compares_spreads or spreads_are_close(a, b))
+}
+
+// One group's values of one measure, in millionths.
+pub type Sums { count: Size, total: i128, squares: i128 }
+
+fn Sums.new(values: [Number]) -> Sums {
+  claim result.count == values.size
+  claim result.total == total(values) and result.squares == total_of_squares(values)
+
+  Sums {
+    count: values.size,
+    total: values.sum(value => i128(value.units)),
+    squares: values.sum(value => i128(value.units) * value.units),
+  }
+}
+
+// Two groups' averages and variances, scaled as in the rule above.
+type Scaled { gap: Integer, first_variance: Integer, second_variance: Integer }
+
+fn Scaled.new(first: Sums, second: Sums) -> Scaled {
+  Scaled {
+    gap: first.average_beside(second).sub(second.average_beside(first)),
+    first_variance: first.variance_beside(second),
+    second_variance: second.variance_beside(first),
+  }
+}
+
+fn Sums.average_beside(self, other: Sums) -> Integer {
+  Integer.from_i128(@total).mul_int(other.count)
+}
+
+fn Sums.variance_beside(self, other: Sums) -> Integer {
+  sum = Integer.from_i128(@total)
+  own = Integer.from_i128(@squares).mul_int(@count).sub(sum.mul(sum))
+  own.mul_int(other.count).mul_int(other.count)
+}
+
+fn Scaled.averages_differ(self, limit: GapLimit) -> Bool {
+  allowed = @first_variance.add(@second_variance).mul_int(limit.units * limit.units)
+  @gap.mul(@gap).mul_int(20_000).compare(allowed) > 0
+}
+
+fn Scaled.spreads_differ(self) -> Bool {
+  @first_variance.compare(@second_variance.mul_int(2)) > 0
+    or @second_variance.compare(@first_variance.mul_int(2)) > 0
+}
+
+// How two groups compare on one measure.
+pub data Comparison {
+  participant_average: F64?,  // An average is none if the whole group's cells are blank.
+  nonparticipant_average: F64?,
+  gap: F64?,  // In standard deviations. It's infinite if the groups differ and neither varies.
+  verdict: Verdict,
+}
+
+fn compare(a: [Number], b: [Number], limit: GapLimit, compares_spreads: Bool) -> Comparison {
+  claim (result.verdict is :balanced) == are_alike(a, b, limit, compares_spreads)
+
+  first = Sums(a)
+  second = Sums(b)
+  scaled = Scaled(first, second)
+  prove scaled.gap.value() == scaled_average(a, b) - scaled_average(b, a)
+  prove scaled.first_variance.value() == scaled_variance(a, b)
+  prove scaled.second_variance.value() == scaled_variance(b, a)
+
+  verdict: Verdict = if a.is_empty() or b.is_empty() {
+    :no_values
+  } else if scaled.averages_differ(limit) {
+    :averages_differ
+  } else if compares_spreads and scaled.spreads_differ() {
+    :spreads_differ
+  } else {
+    :balanced
+  }
+
+  Comparison {
+    participant_average: first.average(),
+    nonparticipant_average: second.average(),
+    gap: if verdict is :no_values { none } else { scaled.standardized_gap() },
+    verdict,
+  }
+}
+
+fn Sums.average(self) -> F64? {
+  if @count == 0 { none } else { F64(@total) / F64(@count) / 1e6 }
+}
+
+fn Scaled.standardized_gap(self) -> F64 {
+  if @gap.is_zero() { return 0.0 }
+  to_float(@gap) / (to_float(@first_variance.add(@second_variance)) / 2.0).sqrt()
+}
+
+fn to_float(n: Integer) -> F64 { n.to_float() else panic("a scaled sum is far below 1e308") }
+
+fn values_of(measure: Measure, children: [Child], members: [Size]) -> List<Number> {
+  members.filter_map(member => measure.value(children[member]))
+}
+
+pub spec fn is_balanced_on(
+  measure: Measure,
+  children: [Child],
+  groups: Groups,
+  limit: GapLimit,
+) -> Bool {
+  are_alike(
+    values_of(measure, children, groups.participants),
+    values_of(measure, children, groups.nonparticipants),
+    limit,
+    measure is :number(_),
+  )
+}
+
+// The spread of a yes-or-no measure follows from its average, so only numbers' are compared.
+pub fn compare_on(
+  measure: Measure,
+  children: [Child],
+  groups: Groups,
+  limit: GapLimit,
+) -> Comparison {
+  claim (result.verdict is :balanced) == is_balanced_on(measure, children, groups, limit)
+
+  compare(
+    values_of(measure, children, groups.participants),
+    values_of(measure, children, groups.nonparticipants),
+    limit,
+    compares_spreads: measure is :number(_),
+  )
+}
