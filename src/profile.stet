@@ -1,0 +1,65 @@
+// A child's background as a point in space, with a coordinate for each measure.
+import math
+import ./measure { Measure }
+import ./roster { Roster }
+
+// A coordinate. A number is in standard deviations from its column's average, so that units don't
+// matter, and a blank or a category is 1.
+pub data Term { measure: Size, value: F64 }
+
+// One term for each background column, in the same order for every child. Other coordinates are 0.
+pub data Profile { terms: List<Term> }
+
+pub fn Profile.squared_distance(self, other: Profile) -> F64 {
+  math.sum_of_pairs(@terms, other.terms, (a, b) => {
+    if a.measure == b.measure {
+      (a.value - b.value) * (a.value - b.value)
+    } else {
+      a.value * a.value + b.value * b.value
+    }
+  })
+}
+
+// Converts values to standard deviations from their average.
+pub type Scale { average: F64, deviation: F64 }
+
+pub fn Scale.new(values: [F64]) -> Scale {
+  if values.is_empty() { return Scale { average: 0.0, deviation: 0.0 } }
+  average = math.exact_sum(values) / F64(values.size)
+  variance = math.sum_of(values, value => (value - average).powi(2)) / F64(values.size)
+  Scale { average, deviation: variance.sqrt() }
+}
+
+pub fn Scale.standardize(self, value: F64) -> F64 {
+  if @deviation == 0.0 { 0.0 } else { (value - @average) / @deviation }
+}
+
+// Returns a profile for each child. A term's measure is a position in `measures`.
+pub fn profiles_of(roster: Roster, measures: [Measure]) -> List<Profile> {
+  var positions = Map<Measure, Size>()
+  for position, measure in measures { positions[measure] = position }
+
+  scales = List.filled_by(roster.number_names.size, column => {
+    Scale(roster.children.filter_map(child => child.numbers[column].map(number => F64(number))))
+  })
+
+  roster.children.map(child => {
+    var terms = List<Term>()
+    for column, cell in child.numbers {
+      terms.push(match cell {
+        some(number) => term(positions, :number(column), scales[column].standardize(F64(number)))
+        none => term(positions, :blank(column), 1.0)
+      })
+    }
+
+    for column, value in child.categories {
+      terms.push(term(positions, :category(column, value), 1.0))
+    }
+
+    Profile { terms }
+  })
+}
+
+fn term(positions: Map<Measure, Size>, measure: Measure, value: F64) -> Term {
+  Term { measure: positions.get(measure) else panic("the measures cover every cell"), value }
+}

@@ -1,0 +1,25 @@
+import ./measure { measures_of }
+import ./number { Number }
+import ./roster { Child }
+
+fn profiles_for(cells: [(Number?, Text)]) -> List<Profile> {
+  children = cells.map(((number, category)) => {
+    Child { id: "", school: "", joined: false, numbers: [number], categories: [category] }
+  })
+
+  roster = Roster { number_names: ["income"], category_names: ["lunch"], children }
+  profiles_of(roster, measures_of(roster))
+}
+
+test "numbers count in standard deviations, and blanks and categories as 1" {
+  [low, high, blank] = profiles_for([(20_000, "free"), (60_000, "free"), (none, "paid")])[..]
+    else panic("there are three children")
+  expect low.squared_distance(low) == 0.0
+  expect low.squared_distance(high) == 4.0
+  expect low.squared_distance(blank) == 4.0 and blank.squared_distance(low) == 4.0
+}
+
+test "a column that doesn't vary adds no distance" {
+  profiles = profiles_for([(0.1, "free"), (0.1, "free"), (0.1, "free")])
+  expect profiles[0].squared_distance(profiles[2]) == 0.0
+}
