@@ -1,0 +1,132 @@
+// Pairs participants with nonparticipants at the same school, closest first.
+import ./profile { Profile }
+import ./roster { Child }
+
+// The most that a pair's scores may differ by.
+pub const caliper = 0.2
+
+// Each list has an item for each child. A score is the log odds of joining, in standard deviations.
+pub data Candidates { children: [Child], scores: [F64], profiles: [Profile] }
+
+// The children are positions in the roster.
+pub data Pair { participant: Size, nonparticipant: Size, distance: F64 }
+
+pub fn Pair.has(self, child: Int) -> Bool { @participant == child or @nonparticipant == child }
+
+pub spec fn share_no_child(pairs: [Pair], children: [Child]) -> Bool {
+  every child in 0..children.size { pairs.count(pair => pair.has(child)) <= 1 }
+}
+
+pub spec fn is_allowed(pair: Pair, children: [Child], scores: [F64]) -> Bool {
+  max(pair.participant, pair.nonparticipant) < min(children.size, scores.size)
+    and children[pair.participant].joined
+    and not children[pair.nonparticipant].joined
+    and children[pair.participant].school == children[pair.nonparticipant].school
+    and (scores[pair.participant] - scores[pair.nonparticipant]).abs() <= 0.2
+}
+
+// Returns the pair that two children would make, or none if they can't make one.
+fn Candidates.pair(self, child: Size, other: Size) -> Pair? {
+  claim if result is some(pair) {
+    is_allowed(pair, @children, @scores)
+      and ((pair.participant, pair.nonparticipant) == (child, other)
+        or (pair.participant, pair.nonparticipant) == (other, child))
+  }
+
+  if @children[child].joined == @children[other].joined { return none }
+  if @children[child].school != @children[other].school { return none }
+  (participant, nonparticipant) = if @children[child].joined {
+    (child, other)
+  } else {
+    (other, child)
+  }
+
+  gap = (@scores[participant] - @scores[nonparticipant]).abs()
+  if not (gap <= caliper) { return none }
+
+  // Children with one score can have very different backgrounds, so those count too. A gap as wide
+  // as the caliper counts as much as one standard deviation in one column.
+  backgrounds = @profiles[participant].squared_distance(@profiles[nonparticipant])
+  Pair { participant, nonparticipant, distance: (gap / caliper) * (gap / caliper) + backgrounds }
+}
+
+// No two pairs tie in this order, which `closest_first` needs in order to end.
+fn Pair.comes_before(self, other: Pair) -> Bool {
+  if @distance != other.distance { return @distance < other.distance }
+  (@participant, @nonparticipant) < (other.participant, other.nonparticipant)
+}
+
+// In this order, all who could pair with a child are next to each other.
+fn Candidates.search_key(self, child: Size) -> (Str, Bool, F64) {
+  (@children[child].school, @children[child].joined, @scores[child])
+}
+
+// Returns the closest pair that `child` can make with a child who isn't paired yet.
+fn Candidates.closest_pair(self, child: Size, order: [Size], is_paired: [Bool]) -> Pair? {
+  require not is_paired[child]
+  claim if result is some(pair) { is_available(pair, self, is_paired) }
+
+  (school, joined, score) = @search_key(child)
+  middle = order.partition_point(other => @search_key(other) < (school, not joined, score))
+
+  var best: Pair? = none
+  for step in [1, -1] {
+    invariant if best is some(pair) { is_available(pair, self, is_paired) }
+
+    var at = if step > 0 { middle } else { middle - 1 }
+    while order.get(at) is some(other) and @pair(child, other) is some(pair) {
+      invariant if best is some(closest) { is_available(closest, self, is_paired) }
+
+      if not is_paired[other] and (best is not some(closest) or pair.comes_before(closest)) {
+        best = pair
+      }
+
+      at += step
+    }
+  }
+
+  best
+}
+
+spec fn is_available(pair: Pair, candidates: Candidates, is_paired: [Bool]) -> Bool {
+  is_allowed(pair, candidates.children, candidates.scores)
+    and is_paired.get(pair.participant) == false
+    and is_paired.get(pair.nonparticipant) == false
+}
+
+// Makes the closest pair of all, then the closest among the children who are left, and so on.
+// Returns them in that order.
+//
+// Listing every possible pair would take too much memory. But two children who are each other's
+// closest are sure to be paired, and a chain from each child to their closest always ends in two
+// such children. That gives the same pairs, for a few searches per child.
+pub fn closest_first(candidates: Candidates) -> List<Pair> {
+  claim share_no_child(result, candidates.children)
+  claim every pair in result { is_allowed(pair, candidates.children, candidates.scores) }
+
+  count = candidates.children.size
+  var order = List.filled_by(count, child => Size(child))
+  order.sort_by(child => candidates.search_key(child))
+
+  var pairs = List<Pair>(), is_paired = List.filled(count, false)
+  var waiting = order.filter(child => candidates.children[child].joined), chain = List<Size>()
+  while (chain.pop() else waiting.pop()) is some(child) {
+    invariant is_paired.size == count
+    invariant every each in 0..count { pairs.count(pair => pair.has(each)) == Int(is_paired[each]) }
+    invariant every pair in pairs { is_allowed(pair, candidates.children, candidates.scores) }
+
+    if is_paired[child] { continue }
+    pair = candidates.closest_pair(child, order, is_paired) else continue
+    partner = if pair.participant == child { pair.nonparticipant } else { pair.participant }
+    if chain.last() == partner {
+      is_paired[pair.participant] = true
+      is_paired[pair.nonparticipant] = true
+      pairs.push(pair)
+    } else {
+      chain.extend([child, partner])
+    }
+  }
+
+  pairs.sort_with((pair, other) => pair.comes_before(other))
+  pairs
+}
