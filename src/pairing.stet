@@ -13,8 +13,21 @@ pub data Pair { participant: Size, nonparticipant: Size, distance: F64 }
 
 pub fn Pair.has(self, child: Int) -> Bool { @participant == child or @nonparticipant == child }
 
+pub spec fn appearances(pairs: [Pair], child: Int) -> Int { pairs.count(pair => pair.has(child)) }
+
 pub spec fn share_no_child(pairs: [Pair], children: [Child]) -> Bool {
-  every child in 0..children.size { pairs.count(pair => pair.has(child)) <= 1 }
+  every child in 0..children.size { appearances(pairs, child) <= 1 }
+}
+
+// A child's appearances are those in the first pairs and those in the rest.
+pub proof fn appearances_split(pairs: [Pair], at: Size, child: Int) {
+  require at <= pairs.size
+
+  claim appearances(pairs, child)
+    == appearances(pairs[..at], child) + appearances(pairs[at..], child)
+  prove identical(pairs, pairs[..at] + pairs[at..])
+
+  count_join(pairs[..at], pairs[at..], pair => pair.has(child))
 }
 
 pub spec fn is_allowed(pair: Pair, children: [Child], scores: [F64]) -> Bool {
@@ -112,7 +125,7 @@ pub fn closest_first(candidates: Candidates) -> List<Pair> {
   var waiting = order.filter(child => candidates.children[child].joined), chain = List<Size>()
   while (chain.pop() else waiting.pop()) is some(child) {
     invariant is_paired.size == count
-    invariant every each in 0..count { pairs.count(pair => pair.has(each)) == Int(is_paired[each]) }
+    invariant every each in 0..count { appearances(pairs, each) == Int(is_paired[each]) }
     invariant every pair in pairs { is_allowed(pair, candidates.children, candidates.scores) }
 
     if is_paired[child] { continue }
