@@ -1,0 +1,134 @@
+// Pairs the children, and tightens the matching until it's balanced or too few pairs remain. It's
+// given only the roster, so it can't see an outcome.
+import ./balance { Comparison, GapLimit, Groups }
+import ./likelihood
+import ./measure { Measure }
+import ./pairing { Candidates, Pair }
+import ./profile { Scale }
+import ./roster { Child, Roster }
+import ./unmatched { Unmatched }
+
+// With fewer than 6 pairs, no result could be told from chance at the 5% level.
+pub type MinPairs = Int where it >= 6, "must be at least 6"
+
+// What the pairs have to meet before an effect is shown.
+pub data Standard { max_gap: GapLimit, min_pairs: MinPairs }
+
+// Some pairs' balance, with a comparison for each measure.
+pub data Check { pair_count: Size, comparisons: List<Comparison> }
+
+pub fn Check.passes(self) -> Bool { @comparisons.all(each => each.verdict is :balanced) }
+
+pub data Matching {
+  measures: List<Measure>,
+  log_odds: List<F64>,  // Each child's log odds of joining.
+  scores: List<F64>,    // The same, in standard deviations.
+  rounds: List<Check>,  // The last round is of `pairs`.
+  pairs: List<Pair>,    // Closest first.
+  unmatched: List<Unmatched>,
+}
+
+fn groups_of(pairs: [Pair]) -> Groups {
+  Groups {
+    participants: pairs.map(pair => pair.participant),
+    nonparticipants: pairs.map(pair => pair.nonparticipant),
+  }
+}
+
+pub spec fn is_balanced(
+  pairs: [Pair],
+  children: [Child],
+  measures: [Measure],
+  limit: GapLimit,
+) -> Bool {
+  every each in measures {
+    balance.is_balanced_on(each, children, groups_of(pairs), limit)
+  }
+}
+
+pub fn check(pairs: [Pair], children: [Child], measures: [Measure], limit: GapLimit) -> Check {
+  claim result.pair_count == pairs.size
+  claim result.passes() == is_balanced(pairs, children, measures, limit)
+
+  groups = groups_of(pairs)
+  comparisons = measures.map(each => balance.compare_on(each, children, groups, limit))
+  Check { pair_count: pairs.size, comparisons }
+}
+
+// Whether a round is a true check of the closest pairs, and has as many as the standard asks for.
+spec fn is_round_of(
+  round: Check,
+  pairs: [Pair],
+  children: [Child],
+  measures: [Measure],
+  standard: Standard,
+) -> Bool {
+  min(pairs.size, standard.min_pairs) <= round.pair_count <= pairs.size
+    and round.passes()
+      == is_balanced(pairs[..round.pair_count], children, measures, standard.max_gap)
+}
+
+// Each round drops the farthest pairs, a twentieth of the first round's, so there are at most 21.
+// Since the closest pairs are made first, that's the same as matching again with a tighter limit on
+// the distance.
+fn tighten(
+  pairs: [Pair],
+  children: [Child],
+  measures: [Measure],
+  standard: Standard,
+) -> List<Check> {
+  claim result.size > 0 and result[0].pair_count == pairs.size
+  claim every round in result { is_round_of(round, pairs, children, measures, standard) }
+
+  // It stops at the first round that's balanced or has no pair to spare.
+  claim every at, round in result {
+    (at == result.size - 1) == (round.passes() or round.pair_count <= standard.min_pairs)
+  }
+
+  step = pairs.size.ceil_div(20)
+  var rounds = List<Check>(), kept = pairs.size
+  loop {
+    invariant min(pairs.size, standard.min_pairs) <= kept <= pairs.size
+    invariant every round in rounds { is_round_of(round, pairs, children, measures, standard) }
+
+    round = check(pairs[..kept], children, measures, standard.max_gap)
+    is_last = round.passes() or kept <= standard.min_pairs
+    rounds.push(round)
+    if is_last { return rounds }
+    kept = max(kept - step, standard.min_pairs)
+  }
+}
+
+pub fn match_children(roster: Roster, standard: Standard) -> Matching {
+  claim pairing.share_no_child(result.pairs, roster.children)
+  claim every pair in result.pairs { pairing.is_allowed(pair, roster.children, result.scores) }
+  claim unmatched.accounts_for_all(roster.children, result.pairs, result.unmatched)
+  claim measure.covers(result.measures, roster)
+  claim result.pairs.size <= standard.min_pairs
+    or is_balanced(result.pairs, roster.children, result.measures, standard.max_gap)
+
+  children = roster.children
+  measures = measure.measures_of(roster)
+  profiles = profile.profiles_of(roster, measures)
+  log_odds = likelihood.fit(profiles, children.map(child => child.joined), measures.size)
+  scale = Scale(log_odds)
+  scores = log_odds.map(each => scale.standardize(each))
+
+  loosest = pairing.closest_first(Candidates { children, scores, profiles })
+  rounds = tighten(loosest, children, measures, standard)
+  kept = rounds[rounds.size - 1].pair_count
+  prove pairing.share_no_child(loosest[..kept], children) by {
+    prove every child in 0..children.size { pairing.appearances(loosest[..kept], child) <= 1 } by {
+      pairing.appearances_split(loosest, kept, child)
+    }
+  }
+
+  Matching {
+    measures,
+    log_odds,
+    scores,
+    rounds,
+    pairs: loosest[..kept],
+    unmatched: unmatched.find(children, loosest[..kept], dropped: loosest[kept..]),
+  }
+}

@@ -1,0 +1,66 @@
+import ./made_up
+
+const usual = Standard { max_gap: 0.1, min_pairs: 30 }
+
+fn made_up_roster(seed: Int, count: Size) -> Roster {
+  made_up.study_of(made_up.rows(seed, count, effect: 0.0)).roster
+}
+
+// Returns each round's size and verdict, for `count` pairs of which the first `exact` are exact and
+// the rest are far apart.
+fn rounds_for(count: Size, exact: Size) -> List<(Int, Bool)> {
+  children = List.filled_by(2 * count, at => {
+    joined = at % 2 == 0
+    category = if joined and at / 2 >= exact { "rare" } else { "common" }
+    Child { id: "", school: "Oak", joined, numbers: [], categories: [category] }
+  })
+
+  pairs = List.filled_by(count, at => Pair {
+    participant: 2 * at,
+    nonparticipant: 2 * at + 1,
+    distance: 0.0,
+  })
+
+  rounds = tighten(pairs, children, [Measure.category(0, "rare")], usual)
+  rounds.map(round => (Int(round.pair_count), round.passes()))
+}
+
+test "pairs that are balanced at once are all kept" {
+  expect rounds_for(100, exact: 100) == [(100, true)]
+}
+
+test "tightening stops at the first balanced round" {
+  expect rounds_for(100, exact: 87) == [(100, false), (95, false), (90, false), (85, true)]
+}
+
+test "the last try has exactly the fewest pairs allowed" {
+  expect rounds_for(41, exact: 30)
+    == [(41, false), (38, false), (35, false), (32, false), (30, true)]
+  expect rounds_for(33, exact: 29) == [(33, false), (31, false), (30, false)]
+}
+
+test "too few pairs aren't tightened" {
+  expect rounds_for(29, exact: 10) == [(29, false)]
+  expect rounds_for(0, exact: 0) == [(0, false)]
+}
+
+test "a typical club is balanced with most of its participants" {
+  roster = made_up_roster(each(0..5), 1500)
+  matching = match_children(roster, usual)
+  expect matching.rounds[matching.rounds.size - 1].passes()
+  expect matching.pairs.size * 2 > roster.participant_count()
+}
+
+test "no id is in two pairs, and every participant is counted" (seed: u32, count: u8) {
+  roster = made_up_roster(seed, count)
+  matching = match_children(roster, Standard { max_gap: 0.1, min_pairs: 6 })
+
+  var seen = Set<Text>()
+  for pair in matching.pairs {
+    expect seen.add(roster.children[pair.participant].id)
+    expect seen.add(roster.children[pair.nonparticipant].id)
+  }
+
+  for each in matching.unmatched { expect seen.add(roster.children[each.participant].id) }
+  expect roster.children.all(child => not child.joined or seen.has(child.id))
+}
