@@ -2,18 +2,23 @@
 import cli
 import csv
 import io
+import ./balance { GapLimit }
+import ./matching { MinPairs, Standard }
+import ./report
 import ./study { Columns, Problem, Study }
 
 // Pairs participants with similar nonparticipants at the same school, and shows the difference in
 // their outcomes only if the two groups are balanced.
 data Options {
   file: cli.FileOrDash,       // a CSV file with a row for each child, or - for standard input
-  numbers: List<Text>,        // a background column that holds numbers (repeat for each)
-  categories: List<Text>,     // a background column that holds categories (repeat for each)
+  numbers: List<Text>,        // a background column that holds numbers
+  categories: List<Text>,     // a background column that holds categories
   outcome: Text = "outcome",  // the column to compare
   joined: Text = "joined",    // the column that says who took part
   school: Text = "school",    // the column that names the school
   id: Text = "id",            // the column that tells children apart
+  max_gap: GapLimit = 0.1,    // how many standard deviations balanced averages may differ by
+  min_pairs: MinPairs = 30,   // the fewest pairs to draw a conclusion from
 } where numbers.size + categories.size > 0, "name a background column, with --number or --category"
 
 Options is cli.Cli {
@@ -23,7 +28,8 @@ Options is cli.Cli {
   outcome as "--outcome COLUMN",
   joined as "--joined COLUMN",
   school as "--school COLUMN",
-  id as "--id COLUMN"
+  id as "--id COLUMN",
+  max_gap as "--max-gap SD"
 }
 
 const exit_bad_input: u8 = 2
@@ -47,7 +53,10 @@ fn main() -> u8 {
   options = cli.read<Options>("pairup") catch e { return cli.report(e) }
   input = read_study(options) catch e { return io.report(exit_bad_input, "pairup: {e}") }
 
-  io.write_stdout("Participants: {input.roster.participant_count()}\n") catch e {
+  standard = Standard { max_gap: options.max_gap, min_pairs: options.min_pairs }
+  matched = matching.match_children(input.roster, standard)
+
+  io.write_stdout(report.of_matching(input.roster, matched, standard)) catch e {
     return io.report(exit_output_lost, "pairup: output was lost: {e}")
   }
 

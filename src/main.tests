@@ -13,7 +13,7 @@ fn refusal(message: Str) -> CommandResult {
 
 test "reads a file or standard input" with scenarios {
   with_tool(() => {
-    expect run_command("tiny.csv -n prior") == CommandResult { stdout: "Participants: 1\n" }
+    expect run_command("tiny.csv -n prior").stdout.contains("Participants: 1 of 2 children\n")
     expect run_command("- -n prior", input: tiny) == run_command("tiny.csv -n prior")
   })
 }
@@ -37,5 +37,14 @@ test "a background column has to be named" with scenarios {
   with_tool(() => {
     run = run_command("tiny.csv")
     expect run.exit_code == 2 and run.stderr.contains("name a background column")
+  })
+}
+
+test "the standard can't be set so low that it means nothing" with scenarios {
+  with_tool(() => {
+    run = run_command(
+      "tiny.csv -n prior " + each("--max-gap 0.26", "--max-gap -1", "--min-pairs 5")
+    )
+    expect run.exit_code == 2 and run.stdout == "" and run.stderr.contains("must be")
   })
 }

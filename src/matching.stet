@@ -21,11 +21,23 @@ pub fn Check.passes(self) -> Bool { @comparisons.all(each => each.verdict is :ba
 
 pub data Matching {
   measures: List<Measure>,
-  log_odds: List<F64>,  // Each child's log odds of joining.
-  scores: List<F64>,    // The same, in standard deviations.
-  rounds: List<Check>,  // The last round is of `pairs`.
-  pairs: List<Pair>,    // Closest first.
+  log_odds: List<F64>,       // Each child's log odds of joining.
+  scores: List<F64>,         // The same, in standard deviations.
+  before: List<Comparison>,  // All the participants beside all the others, on each measure.
+  rounds: List<Check>,       // The last round is of `pairs`.
+  pairs: List<Pair>,         // Closest first.
   unmatched: List<Unmatched>,
+}
+
+pub fn Matching.last_round(self) -> read Check { @rounds[@rounds.size - 1] }
+
+fn everyone(children: [Child]) -> Groups {
+  var groups = Groups { participants: [], nonparticipants: [] }
+  for at, child in children {
+    if child.joined { groups.participants.push(at) } else { groups.nonparticipants.push(at) }
+  }
+
+  groups
 }
 
 fn groups_of(pairs: [Pair]) -> Groups {
@@ -123,7 +135,9 @@ pub fn match_children(roster: Roster, standard: Standard) -> Matching {
     }
   }
 
+  unpaired = everyone(children)
   Matching {
+    before: measures.map(each => balance.compare_on(each, children, unpaired, standard.max_gap)),
     measures,
     log_odds,
     scores,

@@ -47,7 +47,7 @@ test "too few pairs aren't tightened" {
 test "a typical club is balanced with most of its participants" {
   roster = made_up_roster(each(0..5), 1500)
   matching = match_children(roster, usual)
-  expect matching.rounds[matching.rounds.size - 1].passes()
+  expect matching.last_round().passes()
   expect matching.pairs.size * 2 > roster.participant_count()
 }
 

@@ -3,9 +3,9 @@ import ./pairing { Pair }
 import ./roster { Child }
 
 pub table Reason  | description: Str {
-  alone_at_school | "no nonparticipant at their school"
-  no_close_match  | "no close nonparticipant was left"
-  dropped         | "dropped in tightening"
+  alone_at_school | "had no nonparticipant at their school"
+  no_close_match  | "had no close nonparticipant left"
+  dropped         | "lost their pair in tightening"
 }
 
 pub data Unmatched { participant: Size, reason: Reason }
