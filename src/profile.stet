@@ -1,10 +1,11 @@
 // A child's background as a point in space, with a coordinate for each measure.
 import math
 import ./measure { Measure }
-import ./roster { Roster }
+import ./roster { Child, Roster }
 
 // A coordinate. A number is in standard deviations from its column's average, so that units don't
-// matter, and a blank or a category is 1.
+// matter. A blank or a category is 1 / √(the share of children who have it). A mismatch on a rare
+// one upsets the balance more, so it has to count as farther.
 pub data Term { measure: Size, value: F64 }
 
 // One term for each background column, in the same order for every child. Other coordinates are 0.
@@ -39,27 +40,43 @@ pub fn profiles_of(roster: Roster, measures: [Measure]) -> List<Profile> {
   var positions = Map<Measure, Size>()
   for position, measure in measures { positions[measure] = position }
 
-  scales = List.filled_by(roster.number_names.size, column => {
-    Scale(roster.children.filter_map(child => child.numbers[column].map(number => F64(number))))
-  })
+  var profiles = roster.children.map(child => raw_profile(child, positions))
+  var values = List.filled(measures.size, List<F64>())
+  for profile in profiles {
+    for term in profile.terms { values[term.measure].push(term.value) }
+  }
 
-  roster.children.map(child => {
-    var terms = List<Term>()
-    for column, cell in child.numbers {
-      terms.push(match cell {
-        some(number) => term(positions, :number(column), scales[column].standardize(F64(number)))
-        none => term(positions, :blank(column), 1.0)
-      })
+  scales = values.map(each => Scale(each))
+  for edit profile in profiles {
+    for edit term in profile.terms {
+      term.value = if measures[term.measure] is :number(_) {
+        scales[term.measure].standardize(term.value)
+      } else {
+        (F64(roster.children.size) / F64(values[term.measure].size)).sqrt()
+      }
     }
+  }
 
-    for column, value in child.categories {
-      terms.push(term(positions, :category(column, value), 1.0))
-    }
-
-    Profile { terms }
-  })
+  profiles
 }
 
-fn term(positions: Map<Measure, Size>, measure: Measure, value: F64) -> Term {
+// The child's terms, before they're scaled.
+fn raw_profile(child: Child, positions: Map<Measure, Size>) -> Profile {
+  var terms = List<Term>()
+  for column, cell in child.numbers {
+    terms.push(match cell {
+      some(number) => term_for(:number(column), F64(number), positions)
+      none => term_for(:blank(column), 1.0, positions)
+    })
+  }
+
+  for column, value in child.categories {
+    terms.push(term_for(:category(column, value), 1.0, positions))
+  }
+
+  Profile { terms }
+}
+
+fn term_for(measure: Measure, value: F64, positions: Map<Measure, Size>) -> Term {
   Term { measure: positions.get(measure) else panic("the measures cover every cell"), value }
 }

@@ -1,6 +1,5 @@
 import ./measure { measures_of }
 import ./number { Number }
-import ./roster { Child }
 
 fn profiles_for(cells: [(Number?, Text)]) -> List<Profile> {
   children = cells.map(((number, category)) => {
@@ -11,12 +10,15 @@ fn profiles_for(cells: [(Number?, Text)]) -> List<Profile> {
   profiles_of(roster, measures_of(roster))
 }
 
-test "numbers count in standard deviations, and blanks and categories as 1" {
+test "numbers count in standard deviations, and blanks and categories by how rare they are" {
   [low, high, blank] = profiles_for([(20_000, "free"), (60_000, "free"), (none, "paid")])[..]
     else panic("there are three children")
   expect low.squared_distance(low) == 0.0
   expect low.squared_distance(high) == 4.0
-  expect low.squared_distance(blank) == 4.0 and blank.squared_distance(low) == 4.0
+
+  // 1 for the number, 3 for the blank, 3 / 2 for "free" and 3 for "paid".
+  expect low.squared_distance(blank).is_near(8.5, 1e-12)
+  expect blank.squared_distance(low) == low.squared_distance(blank)
 }
 
 test "a column that doesn't vary adds no distance" {
