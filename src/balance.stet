@@ -130,7 +130,7 @@ fn compare(a: [Number], b: [Number], limit: GapLimit, compares_spreads: Bool) ->
 }
 
 fn Sums.average(self) -> F64? {
-  if @count == 0 { none } else { F64(@total) / F64(@count) / 1e6 }
+  if @count == 0 { none } else { F64(@total) / F64(@count) / number.units_in_one }
 }
 
 fn Scaled.standardized_gap(self) -> F64 {

@@ -6,6 +6,14 @@ pub type Millionths = Decimal(6)
 // The range keeps a sum of squares within an i128 for any file that fits in memory.
 pub type Number = Millionths where -1_000_000_000 <= it <= 1_000_000_000
 
+pub const units_in_one = 1e6
+
+pub fn average(numbers: [Number]) -> F64 {
+  require numbers.size > 0
+
+  F64(numbers.sum(each => i128(each.units))) / F64(numbers.size) / units_in_one
+}
+
 // Reads a number such as 12, -0.5 or 1.5e3, rounded to six places. Returns none for anything else,
 // and for a number that's out of range.
 pub fn parse(text: Str) -> Number? {
