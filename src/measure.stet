@@ -33,15 +33,21 @@ pub spec fn covers(measures: [Measure], roster: Roster) -> Bool {
 
 spec fn covers_numbers(measures: [Measure], roster: Roster, columns: Size) -> Bool {
   every column in 0..columns {
-    measures.has(:number(column))
-      and (measures.has(:blank(column))
-        or every child in roster.children { child.numbers[column] is not none })
+    measures.has(:number(column)) and every child in roster.children {
+      if column < child.numbers.size and child.numbers[column] is none {
+        measures.has(:blank(column))
+      }
+    }
   }
 }
 
 spec fn covers_categories(measures: [Measure], roster: Roster, columns: Size) -> Bool {
   every column in 0..columns {
-    every child in roster.children { measures.has(:category(column, child.categories[column])) }
+    every child in roster.children {
+      if column < child.categories.size {
+        measures.has(:category(column, child.categories[column]))
+      }
+    }
   }
 }
 

@@ -1,0 +1,106 @@
+// Matches the children, and only then decides whether their outcomes may be compared.
+import ./effect { Effect, PairOutcomes }
+import ./matching { Check, Matching, Standard }
+import ./measure
+import ./number
+import ./pairing { Pair }
+import ./roster { Child }
+import ./study { Outcomes, Study }
+
+pub type Finding =
+  | shown(Estimate)
+  | too_few_pairs
+  | out_of_balance
+  | too_few_outcomes(pair_count: Size)
+  | outcomes_out_of_balance(Check)  // The pairs that have both outcomes aren't balanced.
+
+pub data Estimate {
+  pair_count: Size,  // The pairs that have both outcomes.
+  effect: Effect,
+  plain_difference: F64,  // All the participants' average minus all the others', with no matching.
+}
+
+pub data Analysis { matching: Matching, finding: Finding }
+
+pub fn analyze(input: Study, standard: Standard) -> Analysis {
+  claim measure.covers(result.matching.measures, input.roster)
+  claim (result.finding is :shown(_))
+    == may_be_shown(result.matching, input.roster.children, input.outcomes, standard)
+
+  matched = matching.match_children(input.roster, standard)
+  finding = conclude(matched, input.roster.children, input.outcomes, standard)
+  Analysis { matching: matched, finding }
+}
+
+// Whatever the outcomes are, and whichever are blank, the matching is the same.
+pub proof fn outcomes_never_choose_pairs(input: Study, other: Outcomes, standard: Standard) {
+  claim if analyze(input, standard) returns first {
+    if analyze(Study { ..input, outcomes: other }, standard) returns second {
+      identical(first.matching, second.matching)
+    }
+  }
+}
+
+// The pairs have to be enough, and balanced, both with and without those that lack an outcome.
+spec fn may_be_shown(
+  matched: Matching,
+  children: [Child],
+  outcomes: Outcomes,
+  standard: Standard,
+) -> Bool {
+  complete = with_both_outcomes(matched.pairs, children, outcomes)
+  complete.size >= standard.min_pairs
+    and matching.is_balanced(matched.pairs, children, matched.measures, standard.max_gap)
+    and matching.is_balanced(complete, children, matched.measures, standard.max_gap)
+}
+
+fn with_both_outcomes(pairs: [Pair], children: [Child], outcomes: Outcomes) -> List<Pair> {
+  pairs.filter(pair => {
+    outcomes.has(children[pair.participant].id) and outcomes.has(children[pair.nonparticipant].id)
+  })
+}
+
+fn conclude(
+  matched: Matching,
+  children: [Child],
+  outcomes: Outcomes,
+  standard: Standard,
+) -> Finding {
+  claim (result is :shown(_)) == may_be_shown(matched, children, outcomes, standard)
+
+  if matched.pairs.size < standard.min_pairs { return :too_few_pairs }
+  if not matching.check(matched.pairs, children, matched.measures, standard.max_gap).passes() {
+    return :out_of_balance
+  }
+
+  complete = with_both_outcomes(matched.pairs, children, outcomes)
+  if complete.size < standard.min_pairs { return :too_few_outcomes(complete.size) }
+  recheck = matching.check(complete, children, matched.measures, standard.max_gap)
+  if not recheck.passes() { return :outcomes_out_of_balance(recheck) }
+
+  :shown(compare_outcomes(complete, children, outcomes))
+}
+
+fn compare_outcomes(pairs: [Pair], children: [Child], outcomes: Outcomes) -> Estimate {
+  paired = pairs.map(pair => PairOutcomes {
+    participant: outcomes.get(children[pair.participant].id)
+      else panic("the pair has both outcomes"),
+    nonparticipant: outcomes.get(children[pair.nonparticipant].id)
+      else panic("the pair has both outcomes"),
+  })
+
+  Estimate {
+    pair_count: pairs.size,
+    effect: effect.estimate(paired),
+    plain_difference: average_outcome(children, outcomes, joined: true)
+      - average_outcome(children, outcomes, joined: false),
+  }
+}
+
+fn average_outcome(children: [Child], outcomes: Outcomes, joined: Bool) -> F64 {
+  number.average(children.filter_map(child => if child.joined == joined {
+    outcomes.get(child.id)
+  } else {
+    none
+  }))
+}
