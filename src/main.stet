@@ -2,7 +2,9 @@
 import cli
 import csv
 import io
+import ./analysis
 import ./balance { GapLimit }
+import ./effect
 import ./matching { MinPairs, Standard }
 import ./report
 import ./study { Columns, Problem, Study }
@@ -32,6 +34,10 @@ Options is cli.Cli {
   max_gap as "--max-gap SD"
 }
 
+// No effect is worked out anywhere but behind the check of balance.
+claim never uses effect.estimate except [analysis.conclude]
+
+const exit_withheld: u8 = 1
 const exit_bad_input: u8 = 2
 const exit_output_lost: u8 = 3
 
@@ -54,11 +60,11 @@ fn main() -> u8 {
   input = read_study(options) catch e { return io.report(exit_bad_input, "pairup: {e}") }
 
   standard = Standard { max_gap: options.max_gap, min_pairs: options.min_pairs }
-  matched = matching.match_children(input.roster, standard)
+  analyzed = analysis.analyze(input, standard)
 
-  io.write_stdout(report.of_matching(input.roster, matched, standard)) catch e {
+  io.write_stdout(report.of_analysis(input.roster, analyzed, standard)) catch e {
     return io.report(exit_output_lost, "pairup: output was lost: {e}")
   }
 
-  0
+  if analyzed.finding is :shown(_) { 0 } else { exit_withheld }
 }

@@ -1,5 +1,11 @@
 // These tests run the real main on a simulated machine.
+import tasks
 import server/scenarios { CommandResult, run_command, write_file }
+import ./made_up { Row }
+
+const club: [u8] = embed "../examples/club.csv"
+const club_report: [u8] = embed "../examples/club.txt"
+const club_columns = "-n prior_score -n absences -c grade -c lunch"
 
 const tiny = "id,school,joined,prior,outcome\na,Oak,yes,1,5\nb,Oak,no,1,3\n"
 
@@ -46,5 +52,45 @@ test "the standard can't be set so low that it means nothing" with scenarios {
       "tiny.csv -n prior " + each("--max-gap 0.26", "--max-gap -1", "--min-pairs 5")
     )
     expect run.exit_code == 2 and run.stdout == "" and run.stderr.contains("must be")
+  })
+}
+
+test "the example's report" with scenarios {
+  with_tool(() => {
+    write_file("club.csv", club)
+    expect run_command("club.csv {club_columns}")
+      == CommandResult { stdout: club_report.utf8_lossy() }
+  })
+}
+
+test "the columns can have other names" with scenarios {
+  with_tool(() => {
+    renamed = tiny.replace("id,school,joined,prior,outcome", "pupil,site,club,prior,mark")
+    expect run_command(
+      "- -n prior --id pupil --school site --joined club --outcome mark",
+      input: renamed,
+    ) == run_command("tiny.csv -n prior")
+  })
+}
+
+test "a withheld report exits with 1, and is the same whatever the outcomes are" with scenarios {
+  rows = made_up.rows(1, 300, effect: 4.0)
+  changed = rows.map(row => Row { ..row, outcome: "7" })
+  arguments = "- -n prior -n absences -c lunch " + each("--max-gap 0", "--min-pairs 200")
+  with_tool(() => {
+    run = run_command(arguments, input: made_up.csv_of(rows))
+    expect run.exit_code == 1 and run.stdout.contains("The effect estimate is withheld")
+    expect run_command(arguments, input: made_up.csv_of(changed)) == run
+  })
+}
+
+test "damaged input is refused or analyzed, with no panic or hang" (position: u16, new_byte: u8?) {
+  var input = copy made_up.csv_of(made_up.rows(1, 60, effect: 4.0)).bytes
+  index = Int(position) % input.size
+  if new_byte is some(byte) { input[index] = byte } else { input.truncate(index) }
+  _ = tasks.isolated(limits: tasks.Limits { cpu: :total(5s), memory: 1 << 28 }, () => {
+    damaged = study.parse(input.utf8_lossy(), made_up.columns) catch _ { return 0 }
+    lenient = Standard { max_gap: 0.25, min_pairs: 6 }
+    report.of_analysis(damaged.roster, analysis.analyze(damaged, lenient), lenient).size
   })
 }

@@ -1,11 +1,18 @@
 // The report that the command prints.
 import unicode
+import ./analysis { Analysis, Estimate }
 import ./balance { Comparison, Verdict }
+import ./effect { Effect }
 import ./matching { Check, Matching, Standard }
 import ./roster { Roster }
 import ./unmatched { Reason }
 
-pub fn of_matching(roster: Roster, matched: Matching, standard: Standard) -> Text {
+// This is given no outcomes, so it can only show what the analysis has let through.
+pub fn of_analysis(roster: Roster, analyzed: Analysis, standard: Standard) -> Text {
+  of_matching(roster, analyzed.matching, standard) + "\n" + finding(roster, analyzed, standard)
+}
+
+fn of_matching(roster: Roster, matched: Matching, standard: Standard) -> Text {
   [
     tightening(roster, matched, standard),
     participants(roster, matched),
@@ -105,7 +112,106 @@ table verdict_words(verdict: Verdict) -> Str {
   :no_values       => "NO VALUES"
 }
 
+fn finding(roster: Roster, analyzed: Analysis, standard: Standard) -> Text {
+  matched = analyzed.matching
+  needed = "{standard.min_pairs.with_commas()} are needed"
+  match analyzed.finding {
+    :shown(estimate) => shown(roster, matched, estimate) + "\n" + hidden_bias(estimate.effect)
+    :too_few_pairs =>
+      withheld("There are too few pairs: {matched.pairs.size.with_commas()}, and {needed}.")
+    :out_of_balance => withheld(
+      "Tighter matching would leave too few pairs, and these are still out of balance:",
+      failures(roster, matched, matched.last_round()),
+    )
+    :too_few_outcomes(count) =>
+      withheld("Too few pairs have both outcomes: {count.with_commas()}, and {needed}.")
+    :outcomes_out_of_balance(recheck) => withheld(
+      "Only {recheck.pair_count.with_commas()} pairs have both outcomes, and among them these are out of balance:",
+      failures(roster, matched, recheck),
+    )
+  }
+}
+
+fn withheld(reason: Str, labels: [Text] = []) -> Text {
+  paragraph("The effect estimate is withheld", [Text(reason)] + labels.map(label => "  {label}"))
+}
+
+fn failures(roster: Roster, matched: Matching, round: Check) -> List<Text> {
+  var labels = List<Text>()
+  for at, comparison in round.comparisons {
+    if comparison.verdict is not :balanced { labels.push(matched.measures[at].label(roster)) }
+  }
+
+  labels
+}
+
+fn shown(roster: Roster, matched: Matching, estimate: Estimate) -> Text {
+  Effect { participant_average, nonparticipant_average, difference, margin, .. } = estimate.effect
+  places = places_for(margin)
+  var lines: List<Text> = [
+    "Participants average {fixed(participant_average, places)}, and their matches "
+      + "{fixed(nonparticipant_average, places)}.",
+    "Difference: {signed(difference, places)} (95% interval {signed(difference - margin, places)} "
+      + "to {signed(difference + margin, places)})",
+    "This speaks for {estimate.pair_count.with_commas()} of the "
+      + "{roster.participant_count().with_commas()} participants.",
+  ]
+
+  left_out = matched.pairs.size - estimate.pair_count
+  if left_out > 0 {
+    lines.push(
+      "It leaves out {left_out.with_noun("pair", "pairs")} with a blank outcome. The rest are still balanced."
+    )
+  }
+
+  if estimate.pair_count < 30 {
+    lines.push("With fewer than 30 pairs, the interval and the hidden bias are only rough.")
+  }
+
+  lines.push(
+    "A plain comparison of all the children would have said {signed(estimate.plain_difference, places)}."
+  )
+  paragraph("Outcome", lines)
+}
+
+// Two decimal places, or as many more as it takes to show two digits of the margin.
+fn places_for(margin: F64) -> Int {
+  var places = 2
+  while places < 6 and 0.0 < margin < 10.0.powi(1 - places) { places += 1 }
+  places
+}
+
+fn hidden_bias(effect: Effect) -> Text {
+  doubt: Text = match effect.bias_to_doubt {
+    some(gamma) => "The difference could be chance with a gamma of {times(gamma)} or more."
+    none => "The difference could be chance even with no hidden bias."
+  }
+
+  erase: Text = if effect.bias_to_erase.is_finite() {
+    "A gamma of {times(effect.bias_to_erase)} could account for all of it."
+  } else {
+    "No pair goes the other way, so only a bias that decided who joined could cause all of it."
+  }
+
+  paragraph("Hidden bias", [
+    "Something unmeasured may give one child of a pair gamma times the other's odds of joining.",
+    doubt,
+    erase,
+  ])
+}
+
+// Rounds down, so that a result never looks sturdier than it is.
+fn times(gamma: F64) -> Text { fixed((gamma * 100.0).floor() / 100.0, 2) }
+
+fn signed(value: F64, places: Int) -> Text {
+  if value.round_to(places) > 0.0 { "+{fixed(value, places)}" } else { fixed(value, places) }
+}
+
 fn fixed(value: F64, places: Int) -> Text { value.round_to(places).to_fixed(places) }
+
+fn paragraph(title: Str, lines: [Text]) -> Text {
+  section(title, lines.map(line => List.filled(1, line)), [:left])
+}
 
 fn section(title: Str, rows: [List<Text>], alignments: [unicode.Align]) -> Text {
   lines = unicode.format_table(rows, alignments).lines().map(line => "  {line}\n")

@@ -47,3 +47,55 @@ test "a cell can't put control characters or lines of its own in the report" {
   text = matching_report("a,Oak,yes,1,1,\"\u{1b}[2J\nEffect\",\n")
   expect not text.contains("\u{1b}") and not text.contains("\nEffect")
 }
+
+// The last paragraphs of the report, for pairs that each have a school to themselves. Each row has
+// the participant's cells from the lunch on, and then the nonparticipant's.
+fn finding_for(pairs: [(Str, Str)]) -> Text {
+  var rows: Text = made_up.header
+  for at, (participant, other) in pairs {
+    rows += "p{at},s{at},yes,{at},1,{participant}\nn{at},s{at},no,{at},1,{other}\n"
+  }
+
+  input = study.parse(rows, made_up.columns)
+  finding(input.roster, analysis.analyze(input, lenient), lenient)
+}
+
+test "each reason for withholding the estimate is given" {
+  title = "The effect estimate is withheld\n"
+  twins = List.filled(5, ("free,1", "free,0"))
+  expect finding_for(twins) == title + "  There are too few pairs: 5, and 6 are needed.\n"
+  expect finding_for(twins + [("free,", "free,0")])
+    == title + "  Too few pairs have both outcomes: 5, and 6 are needed.\n"
+  expect finding_for(twins + [("free,1", "paid,0"), ("paid,", "free,0")]) == title + """
+      Only 6 pairs have both outcomes, and among them these are out of balance:
+        lunch = free
+        lunch = paid
+
+    """
+}
+
+test "a small study with a blank outcome says what its estimate rests on" {
+  expect finding_for(List.filled(6, ("free,1", "free,3")) + [("free,", "free,10")]) == """
+    Outcome
+      Participants average 1.00, and their matches 3.00.
+      Difference: -2.00 (95% interval -2.00 to -2.00)
+      This speaks for 6 of the 7 participants.
+      It leaves out 1 pair with a blank outcome. The rest are still balanced.
+      With fewer than 30 pairs, the interval and the hidden bias are only rough.
+      A plain comparison of all the children would have said -3.00.
+
+    Hidden bias
+      Something unmeasured may give one child of a pair gamma times the other's odds of joining.
+      The difference could be chance with a gamma of 1.56 or more.
+      No pair goes the other way, so only a bias that decided who joined could cause all of it.
+
+    """
+}
+
+test "a tiny difference gets more places, and one within chance is called that" {
+  text =
+    finding_for(List.filled(4, ("free,0.003", "free,0")) + List.filled(2, ("free,0", "free,0.003")))
+  expect text.contains("Difference: +0.0010 (95% interval -0.0028 to +0.0048)")
+  expect text.contains("could be chance even with no hidden bias")
+  expect text.contains("A gamma of 2.00 could account for all of it")
+}

@@ -19,8 +19,8 @@ expect_text() {
 }
 
 printf 'id,school,joined,prior,outcome\na,Oak,yes,1,5\nb,Oak,no,1,3\n' > tiny.csv
-expect_exit 0 "$PROGRAM" tiny.csv -n prior
-expect_text out 'Participants: 1'
+expect_exit 1 "$PROGRAM" tiny.csv -n prior
+expect_text out 'The effect estimate is withheld'
 
 expect_exit 2 "$PROGRAM" missing -n prior
 expect_text err 'no such file or folder'
