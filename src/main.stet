@@ -2,11 +2,13 @@
 import cli
 import csv
 import io
-import ./analysis
+import ./analysis { Analysis }
 import ./balance { GapLimit }
 import ./effect
 import ./matching { MinPairs, Standard }
+import ./pair_list
 import ./report
+import ./roster { Roster }
 import ./study { Columns, Problem, Study }
 
 // Pairs participants with similar nonparticipants at the same school, and shows the difference in
@@ -21,6 +23,7 @@ data Options {
   id: Text = "id",            // the column that tells children apart
   max_gap: GapLimit = 0.1,    // how many standard deviations balanced averages may differ by
   min_pairs: MinPairs = 30,   // the fewest pairs to draw a conclusion from
+  pairs: cli.File?,           // write every participant and their match to this CSV file
 } where numbers.size + categories.size > 0, "name a background column, with --number or --category"
 
 Options is cli.Cli {
@@ -31,7 +34,8 @@ Options is cli.Cli {
   joined as "--joined COLUMN",
   school as "--school COLUMN",
   id as "--id COLUMN",
-  max_gap as "--max-gap SD"
+  max_gap as "--max-gap SD",
+  pairs as "--pairs FILE"
 }
 
 // No effect is worked out anywhere but behind the check of balance.
@@ -41,8 +45,34 @@ const exit_withheld: u8 = 1
 const exit_bad_input: u8 = 2
 const exit_output_lost: u8 = 3
 
+type OverwritesInput {}
+
+OverwritesInput is Shown {
+  fn text(self) -> LogLine { "--pairs would overwrite the input" }
+}
+
+fn read_input(options: Options) -> List<u8> {
+  if options.file.path() is some(path) {
+    if options.pairs is some(pairs) and io.is_same_file(path, pairs.path()) {
+      fail OverwritesInput {}
+    }
+
+    return io.reader(path).read_all()
+  }
+
+  // After `< file`, standard input is a file that --pairs could name too.
+  file = io.open_stdin() else return io.read_stdin()
+  if options.pairs is some(pairs)
+      and io.stat(pairs.path()) is some(stat)
+      and stat.is_same_file(file.stat()) {
+    fail OverwritesInput {}
+  }
+
+  file.read_all()
+}
+
 fn read_study(options: Options) -> Study {
-  text = io.reader_or_stdin(options.file.path()).read_all().into_text() else fail Problem.not_utf8
+  text = read_input(options).into_text() else fail Problem.not_utf8
   columns = Columns {
     id: options.id,
     school: options.school,
@@ -55,6 +85,14 @@ fn read_study(options: Options) -> Study {
   study.parse(text, columns) catch csv.ParseError(e) { fail Problem.bad_row(e.line, e.kind) }
 }
 
+fn write_results(options: Options, roster: Roster, analyzed: Analysis, standard: Standard) {
+  if options.pairs is some(file) {
+    io.save_or_print(file.path(), add => add(pair_list.csv_of(roster.children, analyzed.matching)))
+  }
+
+  io.write_stdout(report.of_analysis(roster, analyzed, standard))
+}
+
 fn main() -> u8 {
   options = cli.read<Options>("pairup") catch e { return cli.report(e) }
   input = read_study(options) catch e { return io.report(exit_bad_input, "pairup: {e}") }
@@ -62,7 +100,7 @@ fn main() -> u8 {
   standard = Standard { max_gap: options.max_gap, min_pairs: options.min_pairs }
   analyzed = analysis.analyze(input, standard)
 
-  io.write_stdout(report.of_analysis(input.roster, analyzed, standard)) catch e {
+  write_results(options, input.roster, analyzed, standard) catch e {
     return io.report(exit_output_lost, "pairup: output was lost: {e}")
   }
 

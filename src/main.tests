@@ -1,6 +1,6 @@
 // These tests run the real main on a simulated machine.
 import tasks
-import server/scenarios { CommandResult, run_command, write_file }
+import server/scenarios { CommandResult, check_all_or_nothing, read_file, run_command, write_file }
 import ./made_up { Row }
 
 const club: [u8] = embed "../examples/club.csv"
@@ -92,5 +92,38 @@ test "damaged input is refused or analyzed, with no panic or hang" (position: u1
     damaged = study.parse(input.utf8_lossy(), made_up.columns) catch _ { return 0 }
     lenient = Standard { max_gap: 0.25, min_pairs: 6 }
     report.of_analysis(damaged.roster, analysis.analyze(damaged, lenient), lenient).size
+  })
+}
+
+test "--pairs writes a row for each participant, and leaves the report as it was" with scenarios {
+  with_tool(() => {
+    write_file("club.csv", club)
+    expect run_command("club.csv {club_columns} --pairs pairs.csv").stdout
+      == club_report.utf8_lossy()
+    pairs = read_file("pairs.csv") else panic("the file was written")
+    expect pairs.lines().size == 1 + 178 and pairs.count(",paired\n") == 149
+  })
+}
+
+test "--pairs can't overwrite the input" with scenarios {
+  with_tool(() => {
+    expect run_command("tiny.csv -n prior --pairs ./tiny.csv")
+      == refusal("--pairs would overwrite the input")
+    expect read_file("tiny.csv") == tiny
+  })
+}
+
+test "a pairs file that can't be written is an error" with scenarios {
+  with_tool(() => {
+    run = run_command("tiny.csv -n prior --pairs missing/pairs.csv")
+    expect run.exit_code == 3 and run.stderr.contains("output was lost")
+  })
+}
+
+test "whatever fails, the pairs file is the old one or the new one" with scenarios {
+  with_tool(() => {
+    write_file("pairs.csv", "old")
+    write_file("study.csv", made_up.csv_of(made_up.rows(1, 200, effect: 4.0)))
+    check_all_or_nothing("study.csv -n prior --min-pairs 6 --pairs pairs.csv")
   })
 }

@@ -22,6 +22,14 @@ printf 'id,school,joined,prior,outcome\na,Oak,yes,1,5\nb,Oak,no,1,3\n' > tiny.cs
 expect_exit 1 "$PROGRAM" tiny.csv -n prior
 expect_text out 'The effect estimate is withheld'
 
+cp tiny.csv original.csv
+expect_exit 2 "$PROGRAM" - -n prior --pairs tiny.csv < tiny.csv
+expect_text err 'would overwrite the input'
+cmp tiny.csv original.csv
+
+expect_exit 1 "$PROGRAM" - -n prior --pairs pairs.csv < tiny.csv
+expect_text pairs.csv 'Oak,a,0.5000,b,0.5000,paired'
+
 expect_exit 2 "$PROGRAM" missing -n prior
 expect_text err 'no such file or folder'
 
