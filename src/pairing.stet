@@ -57,11 +57,13 @@ fn Candidates.pair(self, child: Size, other: Size) -> Pair? {
   gap = (@scores[participant] - @scores[nonparticipant]).abs()
   if not (gap <= caliper) { return none }
 
-  // Children with one score can have very different backgrounds, so those count too. A gap as wide
-  // as the caliper counts as much as one standard deviation in one column.
+  // Children with one score can have very different backgrounds, so those count too.
   backgrounds = @profiles[participant].squared_distance(@profiles[nonparticipant])
-  Pair { participant, nonparticipant, distance: (gap / caliper) * (gap / caliper) + backgrounds }
+  Pair { participant, nonparticipant, distance: score_distance(gap) + backgrounds }
 }
+
+// A gap as wide as the caliper counts as much as one standard deviation in one column.
+fn score_distance(gap: F64) -> F64 { (gap / caliper) * (gap / caliper) }
 
 // No two pairs tie in this order, which `closest_first` needs in order to end.
 fn Pair.comes_before(self, other: Pair) -> Bool {
@@ -89,6 +91,11 @@ fn Candidates.closest_pair(self, child: Size, order: [Size], is_paired: [Bool]) 
     var at = if step > 0 { middle } else { middle - 1 }
     while order.get(at) is some(other) and @pair(child, other) is some(pair) {
       invariant if best is some(closest) { is_available(closest, self, is_paired) }
+
+      // From here on, the scores alone are farther apart than the best pair is.
+      if best is some(closest) and score_distance(@scores[other] - score) > closest.distance {
+        break
+      }
 
       if not is_paired[other] and (best is not some(closest) or pair.comes_before(closest)) {
         best = pair
