@@ -174,3 +174,54 @@ pub fn compare_on(
     compares_spreads: measure is :number(_),
   )
 }
+
+spec fn is_yes_or_no(group: [Number]) -> Bool {
+  every value in group { value.units == 0 or value.units == 1_000_000 }
+}
+
+// The harm that balance is meant to rule out. In two balanced groups of one size, the shares who
+// are in a category differ by at most half the limit: 5 points at 0.1.
+pub proof fn balanced_shares_are_close(a: [Number], b: [Number], limit: GapLimit) {
+  require a.size == b.size, is_yes_or_no(a), is_yes_or_no(b)
+  require are_alike(a, b, limit, false)
+
+  claim 200 * (total(a) - total(b)).abs() <= 1_000_000 * a.size * limit.units
+
+  variance_of_share_is_small(a, b)
+  variance_of_share_is_small(b, a)
+  spec size = a.size
+  spec difference = total(a) - total(b)
+  prove scaled_average(a, b) - scaled_average(b, a) == difference * size
+  gap_is_small(difference, size, scaled_variance(a, b) + scaled_variance(b, a), limit.units)
+}
+
+// A share's variance is at most a quarter.
+proof fn variance_of_share_is_small(group: [Number], other: [Number]) {
+  require group.size == other.size, is_yes_or_no(group)
+
+  claim 4 * scaled_variance(group, other)
+    <= 1_000_000_000_000 * group.size * group.size * group.size * group.size
+
+  squares_of_share(group)
+  spec n = group.size
+  spec t = total(group)
+  prove (1_000_000 * n - 2 * t) * (1_000_000 * n - 2 * t) >= 0
+  prove 4 * (1_000_000 * t * n - t * t) <= 1_000_000_000_000 * n * n
+}
+
+proof fn squares_of_share(group: [Number]) {
+  require is_yes_or_no(group)
+
+  claim total_of_squares(group) == 1_000_000 * total(group)
+
+  if group.size > 0 { squares_of_share(group[..group.size - 1]) }
+}
+
+proof fn gap_is_small(difference: Int, n: Int, variances: Int, limit: Int) {
+  require n > 0, limit >= 0, 2 * variances <= 1_000_000_000_000 * n * n * n * n
+  require (difference * n) * (difference * n) * 20_000 <= variances * (limit * limit)
+
+  claim 200 * difference.abs() <= 1_000_000 * n * limit
+  prove 2 * variances * (limit * limit) <= 1_000_000_000_000 * n * n * n * n * (limit * limit)
+  prove difference * difference * 40_000 <= 1_000_000_000_000 * n * n * limit * limit
+}
