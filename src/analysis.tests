@@ -97,3 +97,48 @@ test "a file that's sorted and numbered by outcome shows no false effect" {
 
   expect analysis_of(rows).finding is :shown(estimate) and estimate.effect.bias_to_doubt is none
 }
+
+// A plain reading of the rule for one measure, in floats, with a little room for their rounding.
+fn looks_balanced(a: [F64], b: [F64], compares_spreads: Bool) -> Bool {
+  averages = [a, b].map(group => group.sum() / F64(group.size))
+  first = a.sum(value => (value - averages[0]).powi(2)) / F64(a.size)
+  second = b.sum(value => (value - averages[1]).powi(2)) / F64(b.size)
+  (averages[0] - averages[1]).abs() <= 0.1 * ((first + second) / 2.0).sqrt() + 1e-9
+    and (not compares_spreads or max(first, second) <= 2.0 * min(first, second) + 1e-9)
+}
+
+// The values of prior, absences, blank absences and free lunch, straight from the children.
+fn plain_measures(group: [Child]) -> List<List<F64>> {
+  [
+    group.filter_map(child => child.numbers[0].map(each => F64(each))),
+    group.filter_map(child => child.numbers[1].map(each => F64(each))),
+    group.map(child => F64(Int(child.numbers[1] is none))),
+    group.map(child => F64(Int(child.categories[0] == "free"))),
+  ]
+}
+
+test "the verdict and the difference agree with a plain reading of the pairs" {
+  var shown = 0, withheld = 0
+  for seed in 0..120 {
+    input = made_up.study_of(made_up.rows(seed, if seed < 60 { 200 } else { 150 }, effect: 4.0))
+    analysis = analyze(input, usual)
+    joined = analysis.matching.pairs.map(pair => input.roster.children[pair.participant])
+    others = analysis.matching.pairs.map(pair => input.roster.children[pair.nonparticipant])
+    (a, b) = (plain_measures(joined), plain_measures(others))
+    is_sound = joined.size >= 30 and [0, 1, 2, 3].all(at => looks_balanced(a[at], b[at], at < 2))
+    expect (analysis.finding is :shown(_)) == is_sound
+
+    if analysis.finding is :shown(estimate) {
+      totals = [joined, others].map(group => {
+        group.sum(child => F64(input.outcomes.get(child.id) else panic("no outcome is blank")))
+      })
+
+      expect estimate.effect.difference.is_near((totals[0] - totals[1]) / F64(joined.size), 1e-9)
+      shown += 1
+    } else {
+      withheld += 1
+    }
+  }
+
+  expect shown >= 5 and withheld >= 5
+}
