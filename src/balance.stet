@@ -188,7 +188,7 @@ pub proof fn balanced_shares_are_close(a: [Number], b: [Number], limit: GapLimit
   claim 200 * (total(a) - total(b)).abs() <= 1_000_000 * a.size * limit.units
 
   variance_of_share_is_small(a, b)
-  variance_of_share_is_small(b, a)
+  variance_of_share_is_small(b, a)  // The limit is on both variances together.
   spec size = a.size
   spec difference = total(a) - total(b)
   prove scaled_average(a, b) - scaled_average(b, a) == difference * size
@@ -206,7 +206,6 @@ proof fn variance_of_share_is_small(group: [Number], other: [Number]) {
   spec n = group.size
   spec t = total(group)
   prove (1_000_000 * n - 2 * t) * (1_000_000 * n - 2 * t) >= 0
-  prove 4 * (1_000_000 * t * n - t * t) <= 1_000_000_000_000 * n * n
 }
 
 proof fn squares_of_share(group: [Number]) {

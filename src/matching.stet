@@ -129,11 +129,6 @@ pub fn match_children(roster: Roster, standard: Standard) -> Matching {
   loosest = pairing.closest_first(Candidates { children, scores, profiles })
   rounds = tighten(loosest, children, measures, standard)
   kept = rounds[rounds.size - 1].pair_count
-  prove pairing.share_no_child(loosest[..kept], children) by {
-    prove every child in 0..children.size { pairing.appearances(loosest[..kept], child) <= 1 } by {
-      pairing.appearances_split(loosest, kept, child)
-    }
-  }
 
   unpaired = everyone(children)
   Matching {

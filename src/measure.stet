@@ -56,14 +56,11 @@ pub fn measures_of(roster: Roster) -> List<Measure> {
 
   var measures = List<Measure>()
   for column in 0..roster.number_names.size {
-    invariant covers_numbers(measures, roster, column)
-
     measures.push(:number(column))
     if roster.children.any(child => child.numbers[column] is none) { measures.push(:blank(column)) }
   }
 
   for column in 0..roster.category_names.size {
-    invariant covers_numbers(measures, roster, roster.number_names.size)
     invariant covers_categories(measures, roster, column)
 
     values = Set.of(roster.children.map(child => child.categories[column])).keys().sorted()

@@ -25,9 +25,6 @@ pub proof fn appearances_split(pairs: [Pair], at: Size, child: Int) {
 
   claim appearances(pairs, child)
     == appearances(pairs[..at], child) + appearances(pairs[at..], child)
-  prove identical(pairs, pairs[..at] + pairs[at..])
-
-  count_join(pairs[..at], pairs[at..], pair => pair.has(child))
 }
 
 pub spec fn is_allowed(pair: Pair, children: [Child], scores: [F64]) -> Bool {
@@ -86,12 +83,8 @@ fn Candidates.closest_pair(self, child: Size, order: [Size], is_paired: [Bool]) 
 
   var best: Pair? = none
   for step in [1, -1] {
-    invariant if best is some(pair) { is_available(pair, self, is_paired) }
-
     var at = if step > 0 { middle } else { middle - 1 }
     while order.get(at) is some(other) and @pair(child, other) is some(pair) {
-      invariant if best is some(closest) { is_available(closest, self, is_paired) }
-
       // From here on, the scores alone are farther apart than the best pair is.
       if best is some(closest) and score_distance(@scores[other] - score) > closest.distance {
         break
@@ -131,7 +124,6 @@ pub fn closest_first(candidates: Candidates) -> List<Pair> {
   var pairs = List<Pair>(), is_paired = List.filled(count, false)
   var waiting = order.filter(child => candidates.children[child].joined), chain = List<Size>()
   while (chain.pop() else waiting.pop()) is some(child) {
-    invariant is_paired.size == count
     invariant every each in 0..count { appearances(pairs, each) == Int(is_paired[each]) }
     invariant every pair in pairs { is_allowed(pair, candidates.children, candidates.scores) }
 

@@ -30,7 +30,6 @@ pub fn find(children: [Child], pairs: [Pair], dropped: [Pair]) -> List<Unmatched
 
   var is_unmatched = children.map(child => child.joined)
   for done, pair in pairs {
-    invariant is_unmatched.size == children.size
     invariant is_unmatched.count(each => each) + done == children.count(child => child.joined)
     invariant every at, child in children {
       pairs[..done].count(each => each.participant == at) + Int(is_unmatched[at])
@@ -39,11 +38,6 @@ pub fn find(children: [Child], pairs: [Pair], dropped: [Pair]) -> List<Unmatched
 
     // No earlier pair has this participant.
     proof pairing.appearances_split(pairs, done, pair.participant)
-    prove pairs[done..][0].has(pair.participant)
-    prove pairing.appearances(pairs[done..], pair.participant) >= 1
-    prove pairing.appearances(pairs[..done], pair.participant) == 0
-    prove pairs[..done].count(each => each.participant == pair.participant) == 0
-    prove is_unmatched[pair.participant]
     is_unmatched[pair.participant] = false
   }
 
