@@ -119,6 +119,15 @@ pub fn match_children(roster: Roster, standard: Standard) -> Matching {
   claim result.pairs.size <= standard.min_pairs
     or is_balanced(result.pairs, roster.children, result.measures, standard.max_gap)
 
+  // No pair is given up after a round that's balanced.
+  claim every at, round in result.rounds {
+    if at == result.rounds.size - 1 {
+      round.pair_count == result.pairs.size
+    } else {
+      not round.passes()
+    }
+  }
+
   children = roster.children
   measures = measure.measures_of(roster)
   profiles = profile.profiles_of(roster, measures)
