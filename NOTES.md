@@ -22,3 +22,19 @@ The spec is a brief, so these were decided here. The owner may want them otherwi
    outcomes' values is shown.
 6. The matching is tightened until it's balanced or too few pairs remain, and no further.
 7. A difference is never shown without how much hidden bias could explain it away.
+
+## Other rules
+- Spaces around a cell are dropped. Apart from `joined`, case matters, so "Oak" and "oak" are two
+  schools.
+- A number is from -1,000,000,000 to 1,000,000,000, and is rounded to six places. `NA` isn't a blank.
+- One bad cell, blank id or school, or repeated id refuses the whole file, and no row is skipped.
+- A column can have only one use, and columns that aren't named are ignored.
+- A number's balance is judged on the cells that aren't blank. If a paired group has none, it isn't
+  balanced.
+- Variances divide by the group's size, and not by one less.
+- Ties between equally close children go by a hash of the id, so renaming children can change pairs.
+- The regression pulls its weights slightly toward 0, so that it always has an answer. The school
+  isn't in it.
+- Gammas are rounded down.
+- `--pairs` is written even if the estimate is withheld, and then has the last round's pairs. It's
+  refused if it names the input. A cell that a spreadsheet would run as a formula gets a `'`.
