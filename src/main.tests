@@ -1,7 +1,9 @@
 // These tests run the real main on a simulated machine.
 import tasks
 import server/scenarios { CommandResult, check_all_or_nothing, read_file, run_command, write_file }
+import ./drawn { Drawn }
 import ./made_up { Row }
+import ./printed { Printed }
 
 const club: [u8] = embed "../examples/club.csv"
 const club_report: [u8] = embed "../examples/club.txt"
@@ -125,5 +127,86 @@ test "whatever fails, the pairs file is the old one or the new one" with scenari
     write_file("pairs.csv", "old")
     write_file("study.csv", made_up.csv_of(made_up.rows(1, 200, effect: 4.0)))
     check_all_or_nothing("study.csv -n prior --min-pairs 6 --pairs pairs.csv")
+  })
+}
+
+fn run_on(sample: Drawn) -> Printed {
+  run = run_command("- {sample.options()} --pairs pairs.csv", input: sample.file())
+  expect run.stderr == ""
+  pairs_file = read_file("pairs.csv") else panic("the file was written")
+  Printed { exit_code: run.exit_code, report: run.stdout, pairs_file }
+}
+
+// Each status in the pairs file, with the report's words for it.
+const statuses: List<(Text, Text)> = [
+  ("paired", "paired"),
+  ("alone_at_school", "had no nonparticipant at their school"),
+  ("no_close_match", "had no close nonparticipant left"),
+  ("dropped", "lost their pair in tightening"),
+]
+
+fn expect_counts_agree(sample: Drawn, output: Printed) {
+  listed = output.listed()
+  joined = sample.pupils.filter(pupil => pupil.joined)
+  expect listed.map(row => row.participant).sorted() == joined.map(pupil => pupil.id).sorted()
+  expect output.report.contains("\nParticipants: {joined.size} of {sample.pupils.size} child")
+
+  for (status, words) in statuses {
+    expect output.count_of(words) == listed.count(row => row.status == status)
+  }
+
+  paired = output.count_of("paired")
+  expect output.count_of("unmatched") == joined.size - paired
+  sizes = output.round_sizes()
+  expect sizes.last() == paired
+  expect output.count_of("lost their pair in tightening") == sizes[0] - paired
+}
+
+fn expect_true_statuses(sample: Drawn, output: Printed) {
+  // With no pair to spare, nothing is tightened, so this run lists the first round's pairs.
+  loosest = run_on(Drawn { ..sample, standard: Standard { ..sample.standard, min_pairs: 999 } })
+
+  var partners = Set<Text>()
+  first_rows = loosest.listed()
+  for at, row in output.listed() {
+    first = first_rows[at]
+    expect row.participant == first.participant
+    expect row.school == sample.pupil(row.participant).school
+    others = sample.pupils.filter(pupil => not pupil.joined and pupil.school == row.school)
+
+    if row.partner != "" {
+      expect row.status == "paired" and row.partner == first.partner
+      expect others.any(pupil => pupil.id == row.partner) and partners.add(row.partner)
+    } else if first.partner != "" {
+      expect row.status == "dropped"
+    } else {
+      expect row.status == if others.is_empty() { "alone_at_school" } else { "no_close_match" }
+    }
+  }
+}
+
+test "the report and the pairs file give each participant the same, true status" (seed: u32)
+    with scenarios {
+  sample = Drawn(seed)
+  with_tool(() => {
+    output = run_on(sample)
+    expect_counts_agree(sample, output)
+    expect_true_statuses(sample, output)
+  })
+}
+
+test "the counts agree in studies that have every status at once" with scenarios {
+  with_tool(() => {
+    var studies = 0
+    for seed in 0..30 {
+      sample = Drawn(seed)
+      output = run_on(sample)
+      if statuses.any(((_, words)) => output.count_of(words) == 0) { continue }
+      expect_counts_agree(sample, output)
+      expect_true_statuses(sample, output)
+      studies += 1
+    }
+
+    expect studies >= 5
   })
 }
