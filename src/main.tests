@@ -3,6 +3,7 @@ import tasks
 import server/scenarios { CommandResult, check_all_or_nothing, read_file, run_command, write_file }
 import ./drawn { Drawn }
 import ./made_up { Row }
+import ./plain { Ending }
 import ./printed { Printed }
 
 const club: [u8] = embed "../examples/club.csv"
@@ -209,4 +210,37 @@ test "the counts agree in studies that have every status at once" with scenarios
 
     expect studies >= 5
   })
+}
+
+fn expect_plain_verdict(sample: Drawn, output: Printed) {
+  couples = plain.couples_in(sample, output)
+  expect output.section("The effect estimate is withheld") == plain.reason_lines(sample, couples)
+  expect output.exit_code == if plain.ending_of(sample, couples) is :shown { 0 } else { 1 }
+}
+
+test "the verdict and its reason agree with a plain reading of the pairs file" (seed: u32)
+    with scenarios {
+  sample = Drawn(seed)
+  with_tool(() => expect_plain_verdict(sample, run_on(sample)))
+}
+
+// Calls `check` on the first five drawn studies that should end this way.
+fn for_studies_ending(ending: Ending, check: fn(Drawn, Printed)) {
+  with_tool(() => {
+    var studies = 0
+    for seed in 0..200 {
+      sample = Drawn(seed)
+      output = run_on(sample)
+      if plain.ending_of(sample, plain.couples_in(sample, output)) != ending { continue }
+      check(sample, output)
+      studies += 1
+      if studies == 5 { break }
+    }
+
+    expect studies == 5
+  })
+}
+
+test "each kind of verdict agrees with the plain reading" with scenarios {
+  for_studies_ending(each(Ending.all), expect_plain_verdict)
 }

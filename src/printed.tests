@@ -7,7 +7,8 @@ pub data Listed { school: Text, participant: Text, partner: Text, status: Text }
 pub data Printed { exit_code: Int, report: Text, pairs_file: Text }
 
 pub fn Printed.listed(self) -> List<Listed> {
-  csv.rows(@pairs_file, ',')[1..].map(row => Listed {
+  rows = csv.rows(@pairs_file, ',') catch _ { panic("the pairs file is valid CSV") }
+  rows[1..].map(row => Listed {
     school: row[0],
     participant: csv.unescape_formula(row[1]),
     partner: csv.unescape_formula(row[3]),

@@ -1,0 +1,99 @@
+// A plain reading of README.md's rules, in floats. It starts from the drawn rows and the pairs
+// file, and must not call the code that it's used to check.
+import ./drawn { Drawn, Pupil }
+import ./printed { Printed }
+
+pub data Couple { participant: Pupil, partner: Pupil }
+
+pub fn couples_in(sample: Drawn, output: Printed) -> List<Couple> {
+  output.listed().filter(row => row.status == "paired").map(row => Couple {
+    participant: sample.pupil(row.participant),
+    partner: sample.pupil(row.partner),
+  })
+}
+
+pub fn with_outcomes(couples: [Couple]) -> List<Couple> {
+  couples.filter(each => each.participant.outcome is not none and each.partner.outcome is not none)
+}
+
+pub fn average(values: [F64]) -> F64 { values.sum() / F64(values.size) }
+
+pub fn variance(values: [F64]) -> F64 {
+  center = average(values)
+  average(values.map(value => (value - center).powi(2)))
+}
+
+// The room for rounding lets an exact tie count as balanced.
+fn looks_balanced(
+  couples: [Couple],
+  limit: F64,
+  is_number: Bool,
+  value_of: fn(Pupil) -> F64?,
+) -> Bool {
+  a = couples.filter_map(each => value_of(each.participant))
+  b = couples.filter_map(each => value_of(each.partner))
+  if a.is_empty() or b.is_empty() { return false }
+  (first, second) = (variance(a), variance(b))
+  (average(a) - average(b)).abs() <= limit * ((first + second) / 2.0).sqrt() + 1e-11
+    and (not is_number or max(first, second) <= 2.0 * min(first, second) + 1e-11)
+}
+
+// The labels of the measures that are out of balance, in the report's order.
+pub fn unbalanced(sample: Drawn, couples: [Couple]) -> List<Text> {
+  limit = F64(sample.standard.max_gap)
+  var labels = List<Text>()
+  for column, name in sample.columns.numbers {
+    if not looks_balanced(couples, limit, true, pupil => pupil.numbers[column]) {
+      labels.push(name)
+    }
+
+    if not looks_balanced(couples, limit, false, pupil => F64(Int(pupil.numbers[column] is none))) {
+      labels.push("{name} is blank")
+    }
+  }
+
+  for column, name in sample.columns.categories {
+    for value in Set.of(sample.pupils.map(pupil => pupil.categories[column])).keys().sorted() {
+      if not looks_balanced(couples, limit, false, pupil => {
+        F64(Int(pupil.categories[column] == value))
+      }) {
+        labels.push(if value == "" { "{name} is blank" } else { "{name} = {value}" })
+      }
+    }
+  }
+
+  labels
+}
+
+pub type Ending =
+  | shown
+  | too_few_pairs
+  | out_of_balance
+  | too_few_outcomes
+  | outcomes_out_of_balance
+
+pub fn ending_of(sample: Drawn, couples: [Couple]) -> Ending {
+  complete = with_outcomes(couples)
+  if couples.size < sample.standard.min_pairs { return :too_few_pairs }
+  if not unbalanced(sample, couples).is_empty() { return :out_of_balance }
+  if complete.size < sample.standard.min_pairs { return :too_few_outcomes }
+  if not unbalanced(sample, complete).is_empty() { return :outcomes_out_of_balance }
+  :shown
+}
+
+// What the report should say under "The effect estimate is withheld".
+pub fn reason_lines(sample: Drawn, couples: [Couple]) -> List<Text> {
+  complete = with_outcomes(couples)
+  needed = "{sample.standard.min_pairs} are needed"
+  match ending_of(sample, couples) {
+    :shown => []
+    :too_few_pairs => ["There are too few pairs: {couples.size}, and {needed}."]
+    :out_of_balance => [
+      "Tighter matching would leave too few pairs, and these are still out of balance:",
+    ] + unbalanced(sample, couples)
+    :too_few_outcomes => ["Too few pairs have both outcomes: {complete.size}, and {needed}."]
+    :outcomes_out_of_balance => [
+      "Only {complete.size} pairs have both outcomes, and among them these are out of balance:",
+    ] + unbalanced(sample, complete)
+  }
+}
