@@ -4,7 +4,7 @@ import ./balance { Comparison, GapLimit, Groups }
 import ./likelihood
 import ./measure { Measure }
 import ./pairing { Candidates, Pair }
-import ./profile { Scale }
+import ./profile
 import ./roster { Child, Roster }
 import ./unmatched { Unmatched }
 
@@ -22,7 +22,6 @@ pub fn Check.passes(self) -> Bool { @comparisons.all(each => each.verdict is :ba
 pub data Matching {
   measures: List<Measure>,
   log_odds: List<F64>,       // Each child's log odds of joining.
-  scores: List<F64>,         // The same, in standard deviations.
   before: List<Comparison>,  // All the participants beside all the others, on each measure.
   rounds: List<Check>,       // The last round is of `pairs`.
   pairs: List<Pair>,         // Closest first.
@@ -111,9 +110,24 @@ fn tighten(
   }
 }
 
+// A participant and a nonparticipant at one school, whose log odds of joining are within 0.2 of the
+// standard deviation of all the children's.
+pub spec fn is_fair(pair: Pair, children: [Child], log_odds: [F64]) -> Bool {
+  (first, second) = (pair.participant, pair.nonparticipant)
+  max(first, second) < children.size
+    and log_odds.size == children.size
+    and children[first].joined
+    and not children[second].joined
+    and children[first].school == children[second].school
+    and (
+      profile.standard_score(log_odds[first], log_odds)
+        - profile.standard_score(log_odds[second], log_odds)
+    ).abs() <= 0.2
+}
+
 pub fn match_children(roster: Roster, standard: Standard) -> Matching {
   claim pairing.share_no_child(result.pairs, roster.children)
-  claim every pair in result.pairs { pairing.is_allowed(pair, roster.children, result.scores) }
+  claim every pair in result.pairs { is_fair(pair, roster.children, result.log_odds) }
   claim unmatched.accounts_for_all(roster.children, result.pairs, result.unmatched)
   claim measure.covers(result.measures, roster)
   claim result.pairs.size <= standard.min_pairs
@@ -132,8 +146,7 @@ pub fn match_children(roster: Roster, standard: Standard) -> Matching {
   measures = measure.measures_of(roster)
   profiles = profile.profiles_of(roster, measures)
   log_odds = likelihood.fit(profiles, children.map(child => child.joined), measures.size)
-  scale = Scale(log_odds)
-  scores = log_odds.map(each => scale.standardize(each))
+  scores = profile.standard_scores(log_odds)
 
   loosest = pairing.closest_first(Candidates { children, scores, profiles })
   rounds = tighten(loosest, children, measures, standard)
@@ -144,7 +157,6 @@ pub fn match_children(roster: Roster, standard: Standard) -> Matching {
     before: measures.map(each => balance.compare_on(each, children, unpaired, standard.max_gap)),
     measures,
     log_odds,
-    scores,
     rounds,
     pairs: loosest[..kept],
     unmatched: unmatched.find(children, loosest[..kept], dropped: loosest[kept..]),

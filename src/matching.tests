@@ -1,4 +1,6 @@
+import ./drawn { Drawn }
 import ./made_up
+import ./plain
 
 const usual = Standard { max_gap: 0.1, min_pairs: 30 }
 
@@ -63,4 +65,36 @@ test "no id is in two pairs, and every participant is counted" (seed: u32, count
 
   for each in matching.unmatched { expect seen.add(roster.children[each.participant].id) }
   expect roster.children.all(child => not child.joined or seen.has(child.id))
+}
+
+test "the log odds are the best fit to the file's own cells" (seed: u32) {
+  sample = Drawn(seed)
+  roster = sample.study().roster
+  log_odds = match_children(roster, sample.standard).log_odds
+  pupils = roster.children.map(child => sample.pupil(child.id))
+
+  for at, fitted in plain.refitted_log_odds(sample.columns, pupils, log_odds) {
+    expect fitted.is_near(log_odds[at], 0.02)
+  }
+}
+
+test "pairs are close in log odds, and the first round leaves no two close children apart" (
+  seed: u32,
+) {
+  roster = Drawn(seed).study().roster
+  matched = match_children(roster, Standard { max_gap: 0.1, min_pairs: 999 })
+  log_odds = matched.log_odds
+  limit = 0.2 * plain.variance(log_odds).sqrt()
+  for pair in matched.pairs {
+    expect (log_odds[pair.participant] - log_odds[pair.nonparticipant]).abs() <= limit + 1e-12
+  }
+
+  for each in matched.unmatched {
+    school = roster.children[each.participant].school
+    for at, other in roster.children {
+      if other.joined or other.school != school { continue }
+      expect matched.pairs.any(pair => pair.nonparticipant == at)
+        or (log_odds[each.participant] - log_odds[at]).abs() > max(limit - 1e-12, 0.0)
+    }
+  }
 }

@@ -2,6 +2,7 @@
 // file, and must not call the code that it's used to check.
 import ./drawn { Drawn, Pupil }
 import ./printed { Printed }
+import ./study { Columns }
 
 pub data Couple { participant: Pupil, partner: Pupil }
 
@@ -96,4 +97,49 @@ pub fn reason_lines(sample: Drawn, couples: [Couple]) -> List<Text> {
       "Only {complete.size} pairs have both outcomes, and among them these are out of balance:",
     ] + unbalanced(sample, complete)
   }
+}
+
+// The regression's inputs, each with a value for every pupil. The first is for the intercept.
+fn predictors(columns: Columns, pupils: [Pupil]) -> List<List<F64>> {
+  var inputs: List<List<F64>> = [pupils.map(_ => 1.0)]
+  for column in 0..columns.numbers.size {
+    cells = pupils.map(pupil => pupil.numbers[column])
+    known = cells.filter_map(cell => cell)
+    (center, deviation) = (average(known), variance(known).sqrt())
+    inputs.push(cells.map(cell => {
+      if cell is some(value) and deviation > 0.0 { (value - center) / deviation } else { 0.0 }
+    }))
+
+    inputs.push(weighted_by_rarity(cells.map(cell => cell is none)))
+  }
+
+  for column in 0..columns.categories.size {
+    cells = pupils.map(pupil => pupil.categories[column])
+    for value in Set.of(cells) {
+      inputs.push(weighted_by_rarity(cells.map(cell => cell == value)))
+    }
+  }
+
+  inputs
+}
+
+fn weighted_by_rarity(flags: [Bool]) -> List<F64> {
+  share = average(flags.map(flag => F64(Int(flag))))
+  flags.map(flag => if flag { 1.0 / share.sqrt() } else { 0.0 })
+}
+
+// At the best fit, each weight is the sum of its input × the pupil's error, over the pull of 0.16.
+// So this gives back the same log odds only if they're the best fit.
+pub fn refitted_log_odds(columns: Columns, pupils: [Pupil], log_odds: [F64]) -> List<F64> {
+  var refitted = pupils.map(_ => 0.0)
+  for input in predictors(columns, pupils) {
+    var weight = 0.0
+    for at, pupil in pupils {
+      weight += input[at] * (F64(Int(pupil.joined)) - 1.0 / (1.0 + (-log_odds[at]).exp())) / 0.16
+    }
+
+    for at, value in input { refitted[at] += weight * value }
+  }
+
+  refitted
 }

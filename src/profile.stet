@@ -22,17 +22,33 @@ pub fn Profile.squared_distance(self, other: Profile) -> F64 {
 }
 
 // Converts values to standard deviations from their average.
-pub type Scale { average: F64, deviation: F64 }
+type Scale { average: F64, deviation: F64 }
 
-pub fn Scale.new(values: [F64]) -> Scale {
+fn Scale.new(values: [F64]) -> Scale {
   if values.is_empty() { return Scale { average: 0.0, deviation: 0.0 } }
   average = math.exact_sum(values) / F64(values.size)
-  variance = math.sum_of(values, value => (value - average).powi(2)) / F64(values.size)
+  variance = math.sum(values.map(value => (value - average).powi(2))) / F64(values.size)
   Scale { average, deviation: variance.sqrt() }
 }
 
-pub fn Scale.standardize(self, value: F64) -> F64 {
+fn Scale.standardize(self, value: F64) -> F64 {
   if @deviation == 0.0 { 0.0 } else { (value - @average) / @deviation }
+}
+
+// How many standard deviations `value` is above the average of `values`, or 0 if they don't vary.
+pub spec fn standard_score(value: F64, values: [F64]) -> F64 {
+  count = F64(values.size)
+  average = math.exact_sum(values) / count
+  deviation = (math.sum(values.map(each => (each - average).powi(2))) / count).sqrt()
+  if deviation == 0.0 { 0.0 } else { (value - average) / deviation }
+}
+
+pub fn standard_scores(values: [F64]) -> List<F64> {
+  claim result.size == values.size
+  claim every at, value in values { identical(result[at], standard_score(value, values)) }
+
+  scale = Scale(values)
+  values.map(value => scale.standardize(value))
 }
 
 // Returns a profile for each child. A term's measure is a position in `measures`.
