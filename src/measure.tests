@@ -1,11 +1,7 @@
 const ann = Child { id: "a", school: "Oak", joined: true, numbers: [9, 71.5], categories: ["paid"] }
 const ben = Child { id: "b", school: "Oak", joined: false, numbers: [8, none], categories: [""] }
 
-const both = Roster {
-  number_names: ["age", "prior"],
-  category_names: ["lunch"],
-  children: [ann, ben],
-}
+const both = Roster(["age", "prior"], ["lunch"], [ann, ben])
 
 test "each number, each column with blanks and each category is a measure" {
   measures = measures_of(both)

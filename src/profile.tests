@@ -2,11 +2,12 @@ import ./measure { measures_of }
 import ./number { Number }
 
 fn profiles_for(cells: [(Number?, Text)]) -> List<Profile> {
-  children = cells.map(((number, category)) => {
-    Child { id: "", school: "", joined: false, numbers: [number], categories: [category] }
+  children = List.filled_by(cells.size, at => {
+    (number, category) = cells[at]
+    Child { id: "{at}", school: "", joined: false, numbers: [number], categories: [category] }
   })
 
-  roster = Roster { number_names: ["income"], category_names: ["lunch"], children }
+  roster = Roster(["income"], ["lunch"], children)
   profiles_of(roster, measures_of(roster))
 }
 

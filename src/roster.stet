@@ -9,6 +9,22 @@ pub data Child {
   categories: List<Text>,  // One for each category column. Blank is a category like any other.
 }
 
-pub data Roster { number_names: List<Text>, category_names: List<Text>, children: List<Child> }
+pub type Roster {
+  pub readonly number_names: List<Text>,
+  pub readonly category_names: List<Text>,
+  pub readonly children: List<Child>,
+}
+  // No id appears twice, so a position stands for one child, and each child has one position.
+  claim @children.all_distinct(child => child.id)
+
+pub fn Roster.new(
+  take number_names: List<Text>,
+  take category_names: List<Text>,
+  take children: List<Child>,
+) -> Roster {
+  proved require children.all_distinct(child => child.id)
+
+  Roster { number_names, category_names, children }
+}
 
 pub fn Roster.participant_count(self) -> Int { @children.count(child => child.joined) }

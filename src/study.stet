@@ -152,12 +152,27 @@ fn read_child(cells: ChildCells) -> Child {
 // Ties in the matching go to the earlier child. But files are often sorted by outcome, and are
 // sometimes given their ids afterward, so neither the rows' order nor the ids' may decide a tie.
 fn in_neutral_order(take children: List<Child>) -> List<Child> {
+  claim is_permutation(result, old children)
+
   var keyed = List<([u8; 32], Child)>()
-  for child in take children { keyed.push((sha256.sha256(child.id), child)) }
+  for at, child in take children {
+    invariant keyed.map(each => each.1) == (old children)[..at]
+
+    keyed.push((sha256.sha256(child.id), child))
+  }
+
+  spec unsorted = keyed
   keyed.sort_with((first, second) => first.0[..] < second.0[..])
+  spec sorted = keyed
+  proof permutation_map(sorted, unsorted, each => each.1)
 
   var ordered = List<Child>()
-  for (_, child) in take keyed { ordered.push(child) }
+  for at, (_, child) in take keyed {
+    invariant ordered == sorted[..at].map(each => each.1)
+
+    ordered.push(child)
+  }
+
   ordered
 }
 
@@ -168,6 +183,9 @@ pub fn parse(text: Str, columns: Columns) -> Study {
 
   var children = List<Child>(), ids = Set<Text>(), outcomes = Map<Text, Number>()
   while reader.next() {
+    invariant children.all_distinct(child => child.id)
+    invariant every child in children { ids.has(child.id) }
+
     row = reader.row.map(cell => Text(unicode.trim(cell)))
     {
       child = read_child(layout.child_cells(row))
@@ -180,11 +198,8 @@ pub fn parse(text: Str, columns: Columns) -> Study {
     }
   }
 
-  roster = Roster {
-    number_names: columns.numbers,
-    category_names: columns.categories,
-    children: in_neutral_order(children),
-  }
-
-  Study { roster, outcomes }
+  spec as_read = children
+  ordered = in_neutral_order(children)
+  proof permutation_distinct(ordered, as_read, child => child.id)
+  Study { roster: Roster(columns.numbers, columns.categories, ordered), outcomes }
 }

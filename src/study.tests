@@ -1,3 +1,5 @@
+import ./drawn { Drawn }
+
 const columns = Columns {
   id: "id",
   school: "school",
@@ -52,4 +54,20 @@ test "the children's order follows neither the rows nor the ids" {
   ordered = each(rows, rows.reversed())
   children = parse(header + ordered.join(""), columns).roster.children
   expect children.map(child => child.id) == ["4", "3", "1", "2"]
+}
+
+test "every row becomes one child, with that row's cells and outcome" (seed: u32) {
+  sample = Drawn(seed)
+  Study { roster, outcomes } = parse(sample.file(), sample.columns)
+  expect roster.children.size == sample.pupils.size
+  expect roster.number_names == sample.columns.numbers
+  expect roster.category_names == sample.columns.categories
+
+  for pupil in sample.pupils {
+    child = roster.children.first_where(each => each.id == pupil.id) else panic("a row was lost")
+    expect child.school == pupil.school and child.joined == pupil.joined
+    expect child.numbers.map(cell => cell.map(each => F64(each))) == pupil.numbers
+    expect child.categories == pupil.categories
+    expect outcomes.get(pupil.id).map(each => F64(each)) == pupil.outcome
+  }
 }
