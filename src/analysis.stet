@@ -1,5 +1,6 @@
 // Matches the children, and only then decides whether their outcomes may be compared.
 import ./effect { Effect, PairOutcomes }
+import ./ids
 import ./matching { Check, Matching, Standard }
 import ./measure
 import ./number
@@ -23,11 +24,18 @@ pub data Estimate {
 pub data Analysis { matching: Matching, finding: Finding }
 
 pub fn analyze(input: Study, standard: Standard) -> Analysis {
+  claim ids.none_is_paired_twice(result.matching, input.roster)
+  claim ids.every_participant_is_counted(result.matching, input.roster)
+  claim every pair in result.matching.pairs {
+    matching.is_fair(pair, input.roster.children, result.matching.log_odds)
+  }
+
   claim measure.covers(result.matching.measures, input.roster)
   claim (result.finding is :shown(_))
     == may_be_shown(result.matching, input.roster.children, input.outcomes, standard)
 
   matched = matching.match_children(input.roster, standard)
+  proof ids.follow_from_positions(matched, input.roster)
   finding = conclude(matched, input.roster.children, input.outcomes, standard)
   Analysis { matching: matched, finding }
 }

@@ -41,6 +41,19 @@ Options is cli.Cli {
 // No effect is worked out anywhere but behind the check of balance.
 claim never uses effect.estimate except [analysis.conclude]
 
+// The report and the pairs file are made from what `analyze` returned, with the same roster.
+claim before report.of_analysis(roster, analyzed, standard) {
+  any analysis.analyze(input, used) returned found {
+    identical(roster, input.roster) and identical(analyzed, found) and standard == used
+  }
+}
+
+claim before pair_list.csv_of(children, matched) {
+  any analysis.analyze(input, _) returned found {
+    children == input.roster.children and identical(matched, found.matching)
+  }
+}
+
 const exit_withheld: u8 = 1
 const exit_bad_input: u8 = 2
 const exit_output_lost: u8 = 3
