@@ -3,7 +3,7 @@ import ./effect { Effect, PairOutcomes }
 import ./ids
 import ./matching { Check, Matching, Standard }
 import ./measure
-import ./number
+import ./number { Number }
 import ./pairing { Pair }
 import ./roster { Child }
 import ./study { Outcomes, Study }
@@ -56,13 +56,27 @@ spec fn may_be_shown(
   outcomes: Outcomes,
   standard: Standard,
 ) -> Bool {
-  complete = with_both_outcomes(matched.pairs, children, outcomes)
+  complete = complete_pairs(matched.pairs, children, outcomes)
   complete.size >= standard.min_pairs
     and matching.is_balanced(matched.pairs, children, matched.measures, standard.max_gap)
     and matching.is_balanced(complete, children, matched.measures, standard.max_gap)
 }
 
+spec fn outcome_at(children: [Child], outcomes: Outcomes, at: Size) -> Number? {
+  if at < children.size { outcomes.get(children[at].id) } else { none }
+}
+
+// The claims' own version of `with_both_outcomes`, so that a slip in that can't change them.
+spec fn complete_pairs(pairs: [Pair], children: [Child], outcomes: Outcomes) -> [Pair] {
+  pairs.filter(pair => {
+    outcome_at(children, outcomes, pair.participant) is not none
+      and outcome_at(children, outcomes, pair.nonparticipant) is not none
+  })
+}
+
 fn with_both_outcomes(pairs: [Pair], children: [Child], outcomes: Outcomes) -> List<Pair> {
+  claim identical(result, complete_pairs(pairs, children, outcomes))
+
   pairs.filter(pair => {
     outcomes.has(children[pair.participant].id) and outcomes.has(children[pair.nonparticipant].id)
   })

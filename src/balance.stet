@@ -140,19 +140,50 @@ fn Scaled.standardized_gap(self) -> F64 {
 
 fn to_float(n: Integer) -> F64 { n.to_float() else panic("a scaled sum is far below 1e308") }
 
+// What the rule compares, straight from the children's cells. It mustn't call `Measure.value` or
+// `values_of`, or a slip there would change the rule too.
+spec fn cells_of(measure: Measure, children: [Child], members: [Size]) -> [Number] {
+  match measure {
+    :number(column) => members.filter_map(at => number_at(children, at, column))
+    :blank(column) => members.map(at => one_if(number_at(children, at, column) is none))
+    :category(column, value) => members.map(at => one_if(is_in(children, at, column, value)))
+  }
+}
+
+spec fn number_at(children: [Child], at: Size, column: Size) -> Number? {
+  if at < children.size and column < children[at].numbers.size {
+    children[at].numbers[column]
+  } else {
+    none
+  }
+}
+
+pub spec fn is_in(children: [Child], at: Size, column: Size, value: Text) -> Bool {
+  at < children.size
+    and column < children[at].categories.size
+    and children[at].categories[column] == value
+}
+
+spec fn one_if(condition: Bool) -> Number {
+  if condition { 1 } else { 0 }
+}
+
 fn values_of(measure: Measure, children: [Child], members: [Size]) -> List<Number> {
+  claim result == cells_of(measure, children, members)
+
   members.filter_map(member => measure.value(children[member]))
 }
 
 pub spec fn is_balanced_on(
   measure: Measure,
   children: [Child],
-  groups: Groups,
+  participants: [Size],
+  nonparticipants: [Size],
   limit: GapLimit,
 ) -> Bool {
   are_alike(
-    values_of(measure, children, groups.participants),
-    values_of(measure, children, groups.nonparticipants),
+    cells_of(measure, children, participants),
+    cells_of(measure, children, nonparticipants),
     limit,
     measure is :number(_),
   )
@@ -165,7 +196,8 @@ pub fn compare_on(
   groups: Groups,
   limit: GapLimit,
 ) -> Comparison {
-  claim (result.verdict is :balanced) == is_balanced_on(measure, children, groups, limit)
+  claim (result.verdict is :balanced)
+    == is_balanced_on(measure, children, groups.participants, groups.nonparticipants, limit)
 
   compare(
     values_of(measure, children, groups.participants),

@@ -52,8 +52,10 @@ pub spec fn is_balanced(
   measures: [Measure],
   limit: GapLimit,
 ) -> Bool {
+  participants = pairs.map(pair => pair.participant)
+  nonparticipants = pairs.map(pair => pair.nonparticipant)
   every each in measures {
-    balance.is_balanced_on(each, children, groups_of(pairs), limit)
+    balance.is_balanced_on(each, children, participants, nonparticipants, limit)
   }
 }
 
