@@ -34,6 +34,11 @@ pub fn analyze(input: Study, standard: Standard) -> Analysis {
   claim (result.finding is :shown(_))
     == may_be_shown(result.matching, input.roster.children, input.outcomes, standard)
 
+  // Every number about the effect comes from the very pairs that were found balanced.
+  claim if result.finding is :shown(estimate) {
+    is_estimate_for(estimate, result.matching, input.roster.children, input.outcomes)
+  }
+
   matched = matching.match_children(input.roster, standard)
   proof ids.follow_from_positions(matched, input.roster)
   finding = conclude(matched, input.roster.children, input.outcomes, standard)
@@ -74,6 +79,26 @@ spec fn complete_pairs(pairs: [Pair], children: [Child], outcomes: Outcomes) -> 
   })
 }
 
+spec fn paired_outcomes(pairs: [Pair], children: [Child], outcomes: Outcomes) -> [PairOutcomes] {
+  pairs.map(pair => PairOutcomes {
+    participant: outcome_at(children, outcomes, pair.participant) else 0,
+    nonparticipant: outcome_at(children, outcomes, pair.nonparticipant) else 0,
+  })
+}
+
+spec fn is_estimate_for(
+  estimate: Estimate,
+  matched: Matching,
+  children: [Child],
+  outcomes: Outcomes,
+) -> Bool {
+  complete = complete_pairs(matched.pairs, children, outcomes)
+  paired = paired_outcomes(complete, children, outcomes)
+  estimate.pair_count == complete.size
+    and complete.size >= 4
+    and identical(estimate.effect, effect.estimate(paired))
+}
+
 fn with_both_outcomes(pairs: [Pair], children: [Child], outcomes: Outcomes) -> List<Pair> {
   claim identical(result, complete_pairs(pairs, children, outcomes))
 
@@ -89,6 +114,7 @@ fn conclude(
   standard: Standard,
 ) -> Finding {
   claim (result is :shown(_)) == may_be_shown(matched, children, outcomes, standard)
+  claim if result is :shown(estimate) { is_estimate_for(estimate, matched, children, outcomes) }
 
   if matched.pairs.size < standard.min_pairs { return :too_few_pairs }
   if not matching.check(matched.pairs, children, matched.measures, standard.max_gap).passes() {

@@ -21,14 +21,21 @@ pub data Effect {
   bias_to_erase: F64,   // The Γ that could cause all of it. Infinite if no pair goes the other way.
 }
 
+// In millionths.
+spec fn total_difference(pairs: [PairOutcomes]) -> Int {
+  pairs.sum(pair => pair.participant.units - pair.nonparticipant.units)
+}
+
 pub fn estimate(pairs: [PairOutcomes]) -> Effect {
   // The interval has no ends unless there are more than z² pairs.
   require pairs.size >= 4
+  claim identical(result.difference, F64(i128(total_difference(pairs))) / F64(pairs.size) / 1e6)
 
   count = F64(pairs.size)
   differences = pairs.map(pair => pair.participant.units - pair.nonparticipant.units)
   gains = differences.sum(each => i128(max(each, 0)))
   losses = differences.sum(each => i128(max(-each, 0)))
+  prove gains - losses == total_difference(pairs)
   average = F64(gains - losses) / count
   scatter = differences.sum(each => (F64(each) - average).powi(2))
 

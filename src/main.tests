@@ -244,3 +244,43 @@ fn for_studies_ending(ending: Ending, check: fn(Drawn, Printed)) {
 test "each kind of verdict agrees with the plain reading" with scenarios {
   for_studies_ending(each(Ending.all), expect_plain_verdict)
 }
+
+// Whether a line has just these numbers, to two places or more.
+fn shows(line: Str, expected: [F64]) -> Bool {
+  found = printed.numbers_in(line)
+  found.size == expected.size
+    and every at, number in found { (number - expected[at]).abs() <= 0.005001 }
+}
+
+fn expect_plain_outcome(sample: Drawn, output: Printed) {
+  couples = plain.couples_in(sample, output)
+  lines = output.section("Outcome")
+  expect lines.is_empty() == (plain.ending_of(sample, couples) is not :shown)
+  if lines.is_empty() { return }
+
+  complete = plain.with_outcomes(couples)
+  expect shows(lines[0], [
+    plain.average_outcome(complete.map(each => each.participant)),
+    plain.average_outcome(complete.map(each => each.partner)),
+  ])
+
+  differences = plain.differences(couples)
+  center = plain.average(differences)
+  margin = 1.959964 * (plain.variance(differences) / (F64(complete.size) - 3.841459)).sqrt()
+  expect shows(lines[1], [center, center - margin, center + margin])
+
+  joined = sample.pupils.filter(pupil => pupil.joined)
+  others = sample.pupils.filter(pupil => not pupil.joined)
+  expect lines[2] == "This speaks for {complete.size} of the {joined.size} participants."
+  expect lines[3].starts_with("It leaves out {couples.size - complete.size} pair")
+    == (complete.size < couples.size)
+  expect shows(lines[lines.size - 1], [
+    plain.average_outcome(joined) - plain.average_outcome(others),
+  ])
+}
+
+test "the outcome's numbers come from the listed pairs that have both outcomes" (seed: u32)
+    with scenarios {
+  sample = Drawn(seed)
+  with_tool(() => expect_plain_outcome(sample, run_on(sample)))
+}

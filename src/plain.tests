@@ -143,3 +143,12 @@ pub fn refitted_log_odds(columns: Columns, pupils: [Pupil], log_odds: [F64]) -> 
 
   refitted
 }
+
+// The difference in outcomes within each pair that has both.
+pub fn differences(couples: [Couple]) -> List<F64> {
+  couples.filter_map(each => (try each.participant.outcome) - (try each.partner.outcome))
+}
+
+pub fn average_outcome(pupils: [Pupil]) -> F64 {
+  average(pupils.filter_map(pupil => pupil.outcome))
+}
