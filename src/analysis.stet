@@ -54,6 +54,39 @@ pub proof fn outcomes_never_choose_pairs(input: Study, other: Outcomes, standard
   }
 }
 
+pub spec fn have_same_blanks(input: Study, other: Outcomes) -> Bool {
+  every child in input.roster.children { input.outcomes.has(child.id) == other.has(child.id) }
+}
+
+// Whatever the reason for withholding, the analysis depends only on which outcomes are blank.
+pub proof fn withholding_ignores_values(input: Study, other: Outcomes, standard: Standard) {
+  require have_same_blanks(input, other)
+
+  claim if analyze(input, standard) returns first {
+    if analyze(Study { ..input, outcomes: other }, standard) returns second {
+      first.finding is :shown(_) or identical(first, second)
+    }
+  }
+
+  if analyze(input, standard) returns first {
+    same_blanks_keep_same_pairs(first.matching.pairs, input, other)
+  }
+}
+
+proof fn same_blanks_keep_same_pairs(pairs: [Pair], input: Study, other: Outcomes) {
+  require have_same_blanks(input, other)
+
+  spec children = input.roster.children
+  claim identical(
+    complete_pairs(pairs, children, input.outcomes),
+    complete_pairs(pairs, children, other),
+  )
+
+  if pairs.size > 0 {
+    same_blanks_keep_same_pairs(pairs[..pairs.size - 1], input, other)
+  }
+}
+
 // The pairs have to be enough, and balanced, both with and without those that lack an outcome.
 spec fn may_be_shown(
   matched: Matching,

@@ -1,7 +1,7 @@
 // These tests run the real main on a simulated machine.
 import tasks
 import server/scenarios { CommandResult, check_all_or_nothing, read_file, run_command, write_file }
-import ./drawn { Drawn }
+import ./drawn { Drawn, Pupil }
 import ./made_up { Row }
 import ./plain { Ending }
 import ./printed { Printed }
@@ -283,4 +283,15 @@ test "the outcome's numbers come from the listed pairs that have both outcomes" 
     with scenarios {
   sample = Drawn(seed)
   with_tool(() => expect_plain_outcome(sample, run_on(sample)))
+}
+
+test "for each reason to withhold, new values for the outcomes change nothing" with scenarios {
+  ending = each(Ending.all.filter(each => each != :shown))
+  for_studies_ending(ending, (sample, output) => {
+    pupils = sample.pupils.map(pupil => {
+      Pupil { ..pupil, outcome: pupil.outcome.map(value => 1000.0 - value * value) }
+    })
+
+    expect output.exit_code == 1 and run_on(Drawn { ..sample, pupils }) == output
+  })
 }

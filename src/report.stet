@@ -5,11 +5,28 @@ import ./balance { Comparison, Verdict }
 import ./effect { Effect }
 import ./matching { Check, Matching, Standard }
 import ./roster { Roster }
+import ./study { Outcomes, Study }
 import ./unmatched { Reason }
 
 // This is given no outcomes, so it can only show what the analysis has let through.
 pub fn of_analysis(roster: Roster, analyzed: Analysis, standard: Standard) -> Text {
   of_matching(roster, analyzed.matching, standard) + "\n" + finding(roster, analyzed, standard)
+}
+
+// A withheld report is the same, to the letter, whatever the outcomes' values are.
+pub proof fn withheld_report_ignores_values(input: Study, other: Outcomes, standard: Standard) {
+  require analysis.have_same_blanks(input, other)
+
+  claim if analysis.analyze(input, standard) returns first {
+    if analysis.analyze(Study { ..input, outcomes: other }, standard) returns second {
+      if first.finding is not :shown(_)
+          and of_analysis(input.roster, first, standard) returns text {
+        if of_analysis(input.roster, second, standard) returns other_text { text == other_text }
+      }
+    }
+  }
+
+  analysis.withholding_ignores_values(input, other, standard)
 }
 
 fn of_matching(roster: Roster, matched: Matching, standard: Standard) -> Text {

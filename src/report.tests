@@ -1,5 +1,4 @@
 import ./made_up
-import ./study
 
 const lenient = Standard { max_gap: 0.1, min_pairs: 6 }
 
