@@ -54,6 +54,11 @@ claim before pair_list.csv_of(children, matched) {
   }
 }
 
+// The report is printed whole, so its difference is never parted from its hidden bias.
+claim before io.write_stdout(printed) {
+  last report.of_analysis returned text and printed == text.bytes
+}
+
 const exit_withheld: u8 = 1
 const exit_bad_input: u8 = 2
 const exit_output_lost: u8 = 3

@@ -295,3 +295,42 @@ test "for each reason to withhold, new values for the outcomes change nothing" w
     expect output.exit_code == 1 and run_on(Drawn { ..sample, pupils }) == output
   })
 }
+
+fn expect_hidden_bias(differences: [F64], doubt: Str, erase: Str) {
+  if plain.is_beyond_chance(differences, 1.0) {
+    [gamma] = printed.numbers_in(doubt)[..] else panic("the line has a gamma")
+    expect doubt.starts_with("The difference could be chance with a gamma of")
+    expect plain.is_beyond_chance(differences, gamma)
+    expect not plain.is_beyond_chance(differences, gamma + 0.01)
+  } else {
+    expect doubt == "The difference could be chance even with no hidden bias."
+  }
+
+  // Drawn outcomes are in quarters, so these sums are exact.
+  gains = differences.sum(each => max(each, 0.0))
+  losses = differences.sum(each => max(-each, 0.0))
+  if gains != losses and min(gains, losses) == 0.0 {
+    expect erase.starts_with("No pair goes the other way")
+  } else {
+    hundredths = if gains == losses {
+      100.0
+    } else {
+      100.0 * max(gains, losses) / min(gains, losses)
+    }
+
+    expect erase
+      == "A gamma of {(hundredths.floor() / 100.0).to_fixed(2)} could account for all of it."
+  }
+}
+
+test "a difference always comes with its own hidden bias" (seed: u32) with scenarios {
+  sample = Drawn(seed)
+  with_tool(() => {
+    output = run_on(sample)
+    lines = output.section("Hidden bias")
+    expect output.report.contains("Difference") == not lines.is_empty()
+    expect (output.exit_code == 0) == not lines.is_empty()
+    if lines.is_empty() { return }
+    expect_hidden_bias(plain.differences(plain.couples_in(sample, output)), lines[1], lines[2])
+  })
+}

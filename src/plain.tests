@@ -152,3 +152,12 @@ pub fn differences(couples: [Couple]) -> List<F64> {
 pub fn average_outcome(pupils: [Pupil]) -> F64 {
   average(pupils.filter_map(pupil => pupil.outcome))
 }
+
+// Whether the differences are beyond chance, if hidden bias makes either sign `gamma` times as
+// likely.
+pub fn is_beyond_chance(gaps: [F64], gamma: F64) -> Bool {
+  chance = gamma / (1.0 + gamma)
+  expected = gaps.sum(each => (2.0 * chance - 1.0) * each.abs())
+  spread = gaps.sum(each => chance * (1.0 - chance) * (2.0 * each).powi(2)).sqrt()
+  gaps.sum().abs() - expected > 1.959963984540054 * spread
+}

@@ -10,6 +10,9 @@ import ./unmatched { Reason }
 
 // This is given no outcomes, so it can only show what the analysis has let through.
 pub fn of_analysis(roster: Roster, analyzed: Analysis, standard: Standard) -> Text {
+  // A report that has an estimate ends with that estimate's hidden bias.
+  claim if analyzed.finding is :shown(estimate) { result.ends_with(hidden_bias(estimate.effect)) }
+
   of_matching(roster, analyzed.matching, standard) + "\n" + finding(roster, analyzed, standard)
 }
 
@@ -217,8 +220,12 @@ fn hidden_bias(effect: Effect) -> Text {
   ])
 }
 
-// Rounds down, so that a result never looks sturdier than it is.
-fn times(gamma: F64) -> Text { fixed((gamma * 100.0).floor() / 100.0, 2) }
+// Rounds down, so that a result never looks sturdier than it is. Flooring gamma × 100 would lose a
+// whole hundredth, since 1.15 × 100 is just under 115 in floats.
+fn times(gamma: F64) -> Text {
+  nearest = gamma.round_to(2)
+  fixed(if nearest > gamma { nearest - 0.01 } else { nearest }, 2)
+}
 
 fn signed(value: F64, places: Int) -> Text {
   if value.round_to(places) > 0.0 { "+{fixed(value, places)}" } else { fixed(value, places) }

@@ -98,3 +98,12 @@ test "a tiny difference gets more places, and one within chance is called that" 
   expect text.contains("could be chance even with no hidden bias")
   expect text.contains("A gamma of 2.00 could account for all of it")
 }
+
+test "a gamma is rounded down, and one that's exact to two places is left as it is" {
+  expect times(169.0 / 10.0) == "16.90"
+  for hundredths in 100..2000 {
+    expected = "{hundredths / 100}.{(hundredths % 100).zero_pad(2)}"
+    expect times(F64(hundredths) / 100.0) == expected
+    expect times((F64(hundredths) + 0.999) / 100.0) == expected
+  }
+}
