@@ -25,6 +25,7 @@ pub data Matching {
   before: List<Comparison>,  // All the participants beside all the others, on each measure.
   rounds: List<Check>,       // The last round is of `pairs`.
   pairs: List<Pair>,         // Closest first.
+  dropped: List<Pair>,       // The rest of the first round's pairs, which tightening gave up.
   unmatched: List<Unmatched>,
 }
 
@@ -81,6 +82,45 @@ spec fn is_round_of(
       == is_balanced(pairs[..round.pair_count], children, measures, standard.max_gap)
 }
 
+spec fn are_rounds_of(
+  rounds: [Check],
+  pairs: [Pair],
+  children: [Child],
+  measures: [Measure],
+  standard: Standard,
+) -> Bool {
+  rounds.size > 0
+    and rounds[0].pair_count == pairs.size
+    and (every round in rounds { is_round_of(round, pairs, children, measures, standard) })
+    and stops_in_time(rounds, standard)
+    and drops_a_twentieth(rounds, pairs.size, standard)
+}
+
+// It stops at the first round that's balanced or has no pair to spare.
+spec fn stops_in_time(rounds: [Check], standard: Standard) -> Bool {
+  every at, round in rounds {
+    (at == rounds.size - 1) == (round.passes() or round.pair_count <= standard.min_pairs)
+  }
+}
+
+spec fn drops_a_twentieth(rounds: [Check], first_count: Int, standard: Standard) -> Bool {
+  every at in 1..rounds.size {
+    rounds[at].pair_count
+      == max(rounds[at - 1].pair_count - (first_count + 19) / 20, standard.min_pairs)
+  }
+}
+
+// The rounds are a true tightening of the first round's pairs, and the last round's are kept.
+pub spec fn is_tightened(matched: Matching, children: [Child], standard: Standard) -> Bool {
+  are_rounds_of(
+    matched.rounds,
+    matched.pairs + matched.dropped,
+    children,
+    matched.measures,
+    standard,
+  ) and matched.rounds[matched.rounds.size - 1].pair_count == matched.pairs.size
+}
+
 // Each round drops the farthest pairs, a twentieth of the first round's, so there are at most 21.
 // Since the closest pairs are made first, that's the same as matching again with a tighter limit on
 // the distance.
@@ -90,18 +130,22 @@ fn tighten(
   measures: [Measure],
   standard: Standard,
 ) -> List<Check> {
-  claim result.size > 0 and result[0].pair_count == pairs.size
-  claim every round in result { is_round_of(round, pairs, children, measures, standard) }
-
-  // It stops at the first round that's balanced or has no pair to spare.
-  claim every at, round in result {
-    (at == result.size - 1) == (round.passes() or round.pair_count <= standard.min_pairs)
-  }
+  claim are_rounds_of(result, pairs, children, measures, standard)
 
   step = pairs.size.ceil_div(20)
   var rounds = List<Check>(), kept = pairs.size
   loop {
     invariant min(pairs.size, standard.min_pairs) <= kept <= pairs.size
+    invariant drops_a_twentieth(rounds, pairs.size, standard)
+    invariant kept
+      == if rounds.last() is some(last) {
+        max(last.pair_count - step, standard.min_pairs)
+      } else {
+        pairs.size
+      }
+
+    invariant rounds.size == 0 or rounds[0].pair_count == pairs.size
+    invariant every round in rounds { not round.passes() and round.pair_count > standard.min_pairs }
     invariant every round in rounds { is_round_of(round, pairs, children, measures, standard) }
 
     round = check(pairs[..kept], children, measures, standard.max_gap)
@@ -132,6 +176,7 @@ pub fn match_children(roster: Roster, standard: Standard) -> Matching {
   claim every pair in result.pairs { is_fair(pair, roster.children, result.log_odds) }
   claim unmatched.accounts_for_all(roster.children, result.pairs, result.unmatched)
   claim measure.covers(result.measures, roster)
+  claim is_tightened(result, roster.children, standard)
   claim result.pairs.size <= standard.min_pairs
     or is_balanced(result.pairs, roster.children, result.measures, standard.max_gap)
 
@@ -153,6 +198,7 @@ pub fn match_children(roster: Roster, standard: Standard) -> Matching {
   loosest = pairing.closest_first(Candidates { children, scores, profiles })
   rounds = tighten(loosest, children, measures, standard)
   kept = rounds[rounds.size - 1].pair_count
+  prove identical(loosest[..kept] + loosest[kept..], loosest)
 
   unpaired = everyone(children)
   Matching {
@@ -161,6 +207,7 @@ pub fn match_children(roster: Roster, standard: Standard) -> Matching {
     log_odds,
     rounds,
     pairs: loosest[..kept],
+    dropped: loosest[kept..],
     unmatched: unmatched.find(children, loosest[..kept], dropped: loosest[kept..]),
   }
 }
