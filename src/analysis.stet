@@ -1,4 +1,5 @@
 // Matches the children, and only then decides whether their outcomes may be compared.
+import ./balance
 import ./effect { Effect, PairOutcomes }
 import ./ids
 import ./matching { Check, Matching, Standard }
@@ -52,6 +53,39 @@ pub proof fn outcomes_never_choose_pairs(input: Study, other: Outcomes, standard
     if analyze(Study { ..input, outcomes: other }, standard) returns second {
       identical(first.matching, second.matching)
     }
+  }
+}
+
+// The harm that withholding is meant to rule out. Among the pairs behind an estimate, the groups'
+// shares in any category differ by at most half of the limit: 5 points at 0.1.
+pub proof fn compared_shares_are_close(
+  input: Study,
+  standard: Standard,
+  column: Size,
+  value: Text,
+) {
+  require column < input.roster.category_names.size
+
+  spec children = input.roster.children
+  claim if analyze(input, standard) returns analyzed and analyzed.finding is :shown(_) {
+    pairs = complete_pairs(analyzed.matching.pairs, children, input.outcomes)
+    joined = pairs.count(pair => balance.is_in(children, pair.participant, column, value))
+    others = pairs.count(pair => balance.is_in(children, pair.nonparticipant, column, value))
+    200 * (joined - others).abs() <= pairs.size * standard.max_gap.units
+  }
+
+  if analyze(input, standard) returns analyzed
+      and analyzed.finding is :shown(_)
+      and analyzed.matching.measures.has(:category(column, value)) {
+    spec pairs = complete_pairs(analyzed.matching.pairs, children, input.outcomes)
+    balance.balanced_counts_are_close(
+      children,
+      pairs.map(pair => pair.participant),
+      pairs.map(pair => pair.nonparticipant),
+      column,
+      value,
+      standard.max_gap,
+    )
   }
 }
 

@@ -227,6 +227,28 @@ pub proof fn balanced_shares_are_close(a: [Number], b: [Number], limit: GapLimit
   gap_is_small(difference, size, scaled_variance(a, b) + scaled_variance(b, a), limit.units)
 }
 
+// The same, as a count of the children who have one value in a category column.
+pub proof fn balanced_counts_are_close(
+  children: [Child],
+  a: [Size],
+  b: [Size],
+  column: Size,
+  value: Text,
+  limit: GapLimit,
+) {
+  require a.size == b.size, is_balanced_on(:category(column, value), children, a, b, limit)
+
+  spec in_a = a.count(at => is_in(children, at, column, value))
+  spec in_b = b.count(at => is_in(children, at, column, value))
+  claim 200 * (in_a - in_b).abs() <= a.size * limit.units
+
+  spec first = cells_of(:category(column, value), children, a)
+  spec second = cells_of(:category(column, value), children, b)
+  prove total(first) == 1_000_000 * in_a
+  prove total(second) == 1_000_000 * in_b
+  balanced_shares_are_close(first, second, limit)
+}
+
 // A share's variance is at most a quarter.
 proof fn variance_of_share_is_small(group: [Number], other: [Number]) {
   require group.size == other.size, is_yes_or_no(group)
