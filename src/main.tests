@@ -216,6 +216,11 @@ fn expect_plain_verdict(sample: Drawn, output: Printed) {
   couples = plain.couples_in(sample, output)
   expect output.section("The effect estimate is withheld") == plain.reason_lines(sample, couples)
   expect output.exit_code == if plain.ending_of(sample, couples) is :shown { 0 } else { 1 }
+
+  // With no pairs, the plain reading also lists blanks that no child has.
+  if couples.is_empty() { return }
+  marked = output.section("Backgrounds")[2..].filter(row => not row.ends_with(" balanced"))
+  expect marked.map(row => Text(row.cut_text("  ").0)) == plain.unbalanced(sample, couples)
 }
 
 test "the verdict and its reason agree with a plain reading of the pairs file" (seed: u32)
