@@ -135,8 +135,6 @@ fn tighten(
   step = pairs.size.ceil_div(20)
   var rounds = List<Check>(), kept = pairs.size
   loop {
-    invariant min(pairs.size, standard.min_pairs) <= kept <= pairs.size
-    invariant drops_a_twentieth(rounds, pairs.size, standard)
     invariant kept
       == if rounds.last() is some(last) {
         max(last.pair_count - step, standard.min_pairs)

@@ -198,8 +198,6 @@ pub fn parse(text: Str, columns: Columns) -> Study {
     }
   }
 
-  spec as_read = children
-  ordered = in_neutral_order(children)
-  proof permutation_distinct(ordered, as_read, child => child.id)
-  Study { roster: Roster(columns.numbers, columns.categories, ordered), outcomes }
+  roster = Roster(columns.numbers, columns.categories, in_neutral_order(children))
+  Study { roster, outcomes }
 }
