@@ -68,23 +68,45 @@ a school's size: 100,000 children at one school take 2 seconds if their backgrou
 minutes if there are only two kinds of child.
 
 ## What's proved
-These hold for every run of the analysis that finishes. That it finishes is only tested.
-- No child is in two pairs. Each pair is a participant and a nonparticipant at one school, whose
-  standardized log odds are within 0.2.
-- Every participant is in a pair or listed as unmatched, just once, and the two counts add up.
-- A row's outcome cell is never read as anything else, and for the same children, the matching is the
-  same whatever their outcomes are.
-- The analysis gives an estimate exactly when there are enough pairs and every measure is balanced,
-  both with and without the pairs that lack an outcome. The verdict follows step 3's formula with no
-  rounding, and no column or category lacks a measure. Collecting each group's values, and finding
-  the pairs that lack an outcome, are only tested.
-- In balanced groups, the shares in a category differ by at most half of `--max-gap`: 5 points at 0.1.
-- Tightening stops at the first round that's balanced or has no pair to spare.
+These hold of what the analysis returns, on every run that finishes. The numbers are the rules in
+NOTES.md.
+- **One pair each (1).** No id is in two pairs, and no id is in the roster twice.
+- **Close pairs (2).** Each pair is a participant and a nonparticipant at one school, whose log odds
+  are within 0.2 once they're standardized over all the children, in floats. That those log odds are
+  the regression's best fit is only tested.
+- **Everyone is counted (3).** Every participant's id is in a pair or listed as unmatched, just once,
+  and the two counts add up. The reason that's listed is only tested.
+- **Outcomes choose no pair (4).** The outcome's column has no other use, and for the same children
+  in the same order, the matching is the same whatever their outcomes are.
+- **Balance (5).** There's an estimate exactly when there are enough pairs and every measure is
+  balanced, both with and without the pairs that lack an outcome. The verdict follows step 3's
+  formula on the paired children's own cells, with no rounding, and no column or category lacks a
+  measure.
+- **Nothing leaks (5).** Whatever the reason for withholding, the report's text is the same for any
+  values of the outcomes. It can depend on which of them are blank.
+- **The estimate is of those pairs.** The averages, difference, interval and gammas are worked out
+  from just the pairs that have both outcomes and were found balanced, and the difference is the
+  average within them. The other formulas, and the plain comparison, are only tested.
+- **Close shares.** Among those pairs, the groups' shares in any category differ by at most half of
+  `--max-gap`: 5 points at 0.1.
+- **Tightening (6).** Each round drops a twentieth of the first round's pairs, rounded up, but leaves
+  `--min-pairs`. It stops at the first round that's balanced or has no pair to spare, and keeps that
+  round's pairs. That the ones it drops are the farthest is only tested.
+- **Hidden bias (7).** A report with an estimate ends with that estimate's section on hidden bias.
+  What the section says is only tested.
+
+The command is proved to pass that same analysis and roster to the code that writes the report and
+the pairs file. The proofs assume the claims of Stet's own libraries.
 
 ## What's only tested
-- Reading the file, and that the order of its rows makes no difference.
+Many of these tests draw small studies, with up to four background columns, blank cells and blank
+outcomes, and compare the command's output with a plain reading that shares none of its code.
+- That a run finishes, without a panic.
+- Reading the options and the file: that every row becomes one child with that row's cells, and that
+  the order of the rows makes no difference.
 - The likelihoods, against known odds and the equations of the best fit.
 - That the closest pairs are made first and none is missed, against a plain search.
-- The difference, interval and gammas, against their definitions and studies with a known effect.
-- The text of the report and the pairs file, including each unmatched participant's reason, and that
-  a withheld report doesn't change with the outcomes' values.
+- The interval, gammas and plain comparison, against their definitions and studies with a known
+  effect.
+- The exit code, and the text of the report and the pairs file. That includes the reason for
+  withholding, each unmatched participant's reason, and that the two agree on the count for each.
