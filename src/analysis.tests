@@ -58,6 +58,18 @@ test "the estimate is withheld if one measure is out of balance" {
   expect analysis.finding is :out_of_balance and analysis.matching.pairs.size == 30
 }
 
+test "a code for a missing score, in both children of one pair, doesn't hide the others' gap" {
+  // The club does nothing. All the other participants start 20 points below their matches.
+  rows = List.filled_by(200, at => {
+    joined = at % 2 == 0
+    score = at / 2 % 10 + if joined { 40 } else { 60 }
+    prior = if at < 2 { 9999 } else { score }
+    Row { background: "c{at},s{at / 2},{joined},{prior},1,free", outcome: "{score}" }
+  })
+
+  expect analysis_of(rows).finding is :out_of_balance
+}
+
 test "a pair with a blank outcome stays paired, and is left out of the estimate" {
   var rows = twins(31)
   rows[each(0, 1)].outcome = ""
