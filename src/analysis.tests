@@ -70,6 +70,36 @@ test "a code for a missing score, in both children of one pair, doesn't hide the
   expect analysis_of(rows).finding is :out_of_balance
 }
 
+// Of all the ways to pick a value from each group, the share in which the first is higher, less the
+// share in which it's lower.
+fn lean(a: [Number], b: [Number]) -> F64 {
+  F64(a.sum(value => b.count(each => each < value) - b.count(each => each > value)))
+    / F64(a.size * b.size)
+}
+
+test "whatever stray values there are, neither compared group tends to start higher" (
+  seed: u32,
+  strays: [Number; 2],
+) {
+  var rng = random.new(seed)
+  share = 0.1 * rng.float()
+  rows = made_up.rows(seed, 400, effect: 0.0).map(row => {
+    var cells = row.background.split(',').map(cell => Text(cell))
+    if rng.chance(share) { cells[3] = "{strays[rng.below(2)]}" }
+    Row { ..row, background: cells.join(",") }
+  })
+
+  input = made_up.study_of(rows)
+  analysis = analyze(input, usual)
+  if analysis.finding is not :shown(_) { return }
+  children = input.roster.children
+  for column in 0..2 {
+    a = analysis.matching.pairs.filter_map(pair => children[pair.participant].numbers[column])
+    b = analysis.matching.pairs.filter_map(pair => children[pair.nonparticipant].numbers[column])
+    expect lean(a, b).abs() <= 0.1
+  }
+}
+
 test "a pair with a blank outcome stays paired, and is left out of the estimate" {
   var rows = twins(31)
   rows[each(0, 1)].outcome = ""

@@ -3,6 +3,7 @@
 import big { Integer }
 import ./measure { Measure }
 import ./number { Number }
+import ./ranks
 import ./roster { Child }
 
 pub type Hundredths = Decimal(2)
@@ -181,12 +182,14 @@ pub spec fn is_balanced_on(
   nonparticipants: [Size],
   limit: GapLimit,
 ) -> Bool {
-  are_alike(
-    cells_of(measure, children, participants),
-    cells_of(measure, children, nonparticipants),
-    limit,
-    measure is :number(_),
-  )
+  a = cells_of(measure, children, participants)
+  b = cells_of(measure, children, nonparticipants)
+  if measure is :number(_) {
+    are_alike(a, b, limit, true)
+      and are_alike(ranks.within(a, a + b), ranks.within(b, a + b), limit, true)
+  } else {
+    are_alike(a, b, limit, false)
+  }
 }
 
 // The spread of a yes-or-no measure follows from its average, so only numbers' are compared.
