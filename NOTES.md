@@ -6,7 +6,8 @@ The spec is a brief, so these were decided here. The owner may want them otherwi
 - **What is "balanced"?** For every background measure, the paired groups' averages are at most 0.1
   standard deviations apart, and neither group's variance in a number is over twice the other's.
   The standard deviation is the paired children's own, so that a stray value in an unpaired child
-  can't hide a gap.
+  can't hide a gap. A number's ranks have to meet the same standard, so that stray values in paired
+  children can't either.
 - **How few pairs are "too few"?** Fewer than 30, unless the user chooses another number. No share
   of the participants has to be paired, so the report says how many the estimate speaks for.
 - **What if an outcome is blank?** Leaving that child out beforehand would let outcomes choose the
@@ -31,6 +32,7 @@ The spec is a brief, so these were decided here. The owner may want them otherwi
 - A column can have only one use, and columns that aren't named are ignored.
 - A number's balance is judged on the cells that aren't blank. If a paired group has none, it isn't
   balanced.
+- Equal numbers share the average of their ranks. The gaps that the report prints are never of ranks.
 - Variances divide by the group's size, and not by one less.
 - Ties between equally close children go by a hash of the id, so renaming children can change pairs.
 - The regression pulls its weights slightly toward 0, so that it always has an answer. The school

@@ -37,7 +37,9 @@ A UTF-8 CSV file with a header and a row for each child, or `-` for standard inp
 | `-n`, `--number` | a background column, repeatable | a number, or blank |
 | `-c`, `--category` | a background column, repeatable | any text, or blank |
 
-Name at least one background column, and only ones that were measured before the club began.
+Name at least one background column, and only ones that were measured before the club began. Leave a
+missing number blank. A code such as 999 is read as a number and spoils the matching, which the
+report may then mark with `RANKS DIFFER`.
 
 | Option | Meaning |
 |-|-|
@@ -54,7 +56,8 @@ output couldn't be written.
    standard deviations. The closest pairs, in log odds and backgrounds together, are made first.
 3. **Balance.** The measures are each number, each category, and whether a number is blank. One is
    balanced if the groups' averages differ by at most `--max-gap` × √(the mean of their variances).
-   For a number, neither variance may be over twice the other.
+   For a number, neither variance may be over twice the other, and its ranks among the paired
+   children have to pass both tests too.
 4. **Tightening.** Until every measure is balanced, each round drops the farthest twentieth of the
    first round's pairs. The last try has exactly `--min-pairs`.
 5. **Effect.** The average difference within pairs. Its interval and gammas come from Rosenbaum's

@@ -1,5 +1,6 @@
 import random
 import ./made_up { Row }
+import ./plain
 
 const usual = Standard { max_gap: 0.1, min_pairs: 30 }
 
@@ -167,7 +168,13 @@ test "the verdict and the difference agree with a plain reading of the pairs" {
     joined = analysis.matching.pairs.map(pair => input.roster.children[pair.participant])
     others = analysis.matching.pairs.map(pair => input.roster.children[pair.nonparticipant])
     (a, b) = (plain_measures(joined), plain_measures(others))
-    is_sound = joined.size >= 30 and [0, 1, 2, 3].all(at => looks_balanced(a[at], b[at], at < 2))
+    is_sound = joined.size >= 30
+      and [0, 1, 2, 3].all(at => looks_balanced(a[at], b[at], at < 2))
+      and [0, 1].all(at => {
+        pool = a[at] + b[at]
+        looks_balanced(plain.ranks_of(a[at], pool), plain.ranks_of(b[at], pool), true)
+      })
+
     expect (analysis.finding is :shown(_)) == is_sound
 
     if analysis.finding is :shown(estimate) {

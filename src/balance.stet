@@ -15,7 +15,7 @@ pub type GapLimit = Hundredths where 0 <= it <= 0.25, "must be from 0 to 0.25"
 // Positions in the roster.
 pub data Groups { participants: List<Size>, nonparticipants: List<Size> }
 
-pub type Verdict = balanced | averages_differ | spreads_differ | no_values
+pub type Verdict = balanced | averages_differ | spreads_differ | ranks_differ | no_values
 
 // The rule, as README.md gives it. To keep to whole numbers, each average is multiplied by both
 // groups' sizes, and each variance by the square of that.
@@ -47,6 +47,11 @@ spec fn are_alike(a: [Number], b: [Number], limit: GapLimit, compares_spreads: B
     and b.size > 0
     and averages_are_close(a, b, limit)
     and (not compares_spreads or spreads_are_close(a, b))
+}
+
+spec fn numbers_are_alike(a: [Number], b: [Number], limit: GapLimit) -> Bool {
+  are_alike(a, b, limit, true)
+    and are_alike(ranks.within(a, a + b), ranks.within(b, a + b), limit, true)
 }
 
 // One group's values of one measure, in millionths.
@@ -184,15 +189,11 @@ pub spec fn is_balanced_on(
 ) -> Bool {
   a = cells_of(measure, children, participants)
   b = cells_of(measure, children, nonparticipants)
-  if measure is :number(_) {
-    are_alike(a, b, limit, true)
-      and are_alike(ranks.within(a, a + b), ranks.within(b, a + b), limit, true)
-  } else {
-    are_alike(a, b, limit, false)
-  }
+  if measure is :number(_) { numbers_are_alike(a, b, limit) } else { are_alike(a, b, limit, false) }
 }
 
-// The spread of a yes-or-no measure follows from its average, so only numbers' are compared.
+// The spread and the ranks of a yes-or-no measure follow from its average, so only numbers' are
+// compared.
 pub fn compare_on(
   measure: Measure,
   children: [Child],
@@ -202,12 +203,24 @@ pub fn compare_on(
   claim (result.verdict is :balanced)
     == is_balanced_on(measure, children, groups.participants, groups.nonparticipants, limit)
 
-  compare(
-    values_of(measure, children, groups.participants),
-    values_of(measure, children, groups.nonparticipants),
-    limit,
-    compares_spreads: measure is :number(_),
-  )
+  a = values_of(measure, children, groups.participants)
+  b = values_of(measure, children, groups.nonparticipants)
+  if measure is :number(_) { compare_numbers(a, b, limit) } else { compare(a, b, limit, false) }
+}
+
+// A few stray values in both groups, such as 999 for a missing score, would make any gap look small
+// in standard deviations. They can't do that to the ranks.
+fn compare_numbers(a: [Number], b: [Number], limit: GapLimit) -> Comparison {
+  claim (result.verdict is :balanced) == numbers_are_alike(a, b, limit)
+
+  comparison = compare(a, b, limit, compares_spreads: true)
+  if comparison.verdict is not :balanced { return comparison }
+  (first, second) = ranks.of_groups(a, b)
+  if compare(first, second, limit, compares_spreads: true).verdict is :balanced {
+    return comparison
+  }
+
+  Comparison { ..comparison, verdict: :ranks_differ }
 }
 
 spec fn is_yes_or_no(group: [Number]) -> Bool {

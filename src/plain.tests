@@ -24,7 +24,6 @@ pub fn variance(values: [F64]) -> F64 {
   average(values.map(value => (value - center).powi(2)))
 }
 
-// The room for rounding lets an exact tie count as balanced.
 fn looks_balanced(
   couples: [Couple],
   limit: F64,
@@ -34,6 +33,19 @@ fn looks_balanced(
   a = couples.filter_map(each => value_of(each.participant))
   b = couples.filter_map(each => value_of(each.partner))
   if a.is_empty() or b.is_empty() { return false }
+  look_alike(a, b, limit, is_number)
+    and (not is_number or look_alike(ranks_of(a, a + b), ranks_of(b, a + b), limit, true))
+}
+
+// Values that tie share the average of their places.
+pub fn ranks_of(group: [F64], pool: [F64]) -> List<F64> {
+  group.map(value => {
+    F64(pool.count(each => each < value)) + F64(pool.count(each => each == value) + 1) / 2.0
+  })
+}
+
+// The room for rounding lets an exact tie count as balanced.
+fn look_alike(a: [F64], b: [F64], limit: F64, is_number: Bool) -> Bool {
   (first, second) = (variance(a), variance(b))
   (average(a) - average(b)).abs() <= limit * ((first + second) / 2.0).sqrt() + 1e-11
     and (not is_number or max(first, second) <= 2.0 * min(first, second) + 1e-11)

@@ -129,6 +129,7 @@ table verdict_words(verdict: Verdict) -> Str {
   :balanced        => "balanced"
   :averages_differ => "AVERAGES DIFFER"
   :spreads_differ  => "SPREADS DIFFER"
+  :ranks_differ    => "RANKS DIFFER"
   :no_values       => "NO VALUES"
 }
 

@@ -40,6 +40,15 @@ test "the report has the rounds, every participant and every measure" {
     """
 }
 
+test "a number whose averages look close only because of a stray value is marked" {
+  rows = List.filled_by(12, at => {
+    prior = if at < 2 { 9999 } else { 40 + 20 * (at % 2) }
+    "c{at},s{at / 2},{at % 2 == 0},{prior},1,free,\n"
+  })
+
+  expect matching_report(rows.join("")).contains("1699.83  1716.50  -0.004  RANKS DIFFER\n")
+}
+
 test "a file with no rows has no values" { expect matching_report("").count("NO VALUES") == 2 }
 
 test "a cell can't put control characters or lines of its own in the report" {
