@@ -100,6 +100,11 @@ test "a small study with a blank outcome says what its estimate rests on" {
     """
 }
 
+test "an estimate that rests on four pairs is called rough, however many others tie" {
+  text = finding_for(List.filled(4, ("free,1", "free,0")) + List.filled(96, ("free,0", "free,0")))
+  expect text.contains("the interval and the hidden bias are only rough")
+}
+
 test "a tiny difference gets more places, and one within chance is called that" {
   text =
     finding_for(List.filled(4, ("free,0.003", "free,0")) + List.filled(2, ("free,0", "free,0.003")))
