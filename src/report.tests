@@ -105,6 +105,36 @@ test "an estimate that rests on four pairs is called rough, however many others 
   expect text.contains("the interval and the hidden bias are only rough")
 }
 
+// The exact chance that fair coins split at least this unevenly, either way.
+fn chance_of_split(heads: Int, tails: Int) -> F64 {
+  var term = 0.5.powi(heads + tails), total = 0.0
+  for fewer in 0..=min(heads, tails) {
+    total += term
+    term *= F64(heads + tails - fewer) / F64(fewer + 1)
+  }
+
+  min(2.0 * total, 1.0)
+}
+
+test "a yes-or-no result that could well be chance is called that, or called rough" {
+  for gains in 0..=30 {
+    for losses in 0..=30 {
+      text = finding_for(
+        List.filled(gains, ("free,1", "free,0"))
+          + List.filled(losses, ("free,0", "free,1"))
+          + List.filled(30, ("free,1", "free,1"))
+      )
+
+      // The approximation aims at 5%, and may be off by half of that.
+      if chance_of_split(gains, losses) > 0.075 {
+        expect text.contains("even with no hidden bias") or text.contains("only rough")
+      }
+
+      if gains + losses >= 30 { expect not text.contains("only rough") }
+    }
+  }
+}
+
 test "a tiny difference gets more places, and one within chance is called that" {
   text =
     finding_for(List.filled(4, ("free,0.003", "free,0")) + List.filled(2, ("free,0", "free,0.003")))
