@@ -61,7 +61,8 @@ output couldn't be written.
 4. **Tightening.** Until every measure is balanced, each round drops the farthest twentieth of the
    first round's pairs. The last try has exactly `--min-pairs`.
 5. **Effect.** The average difference within pairs. Its interval and gammas come from Rosenbaum's
-   bound on the permutational t-test, two-sided at 5%, with a normal approximation.
+   bound on the permutational t-test, two-sided at 5%, with a normal approximation. The report calls
+   them rough if fewer than 30 pairs have outcomes that differ.
 
 The interval allows for chance only, and not for the small gaps that balance permits. With many
 thousands of pairs those matter more than chance does, so lower `--max-gap`.

@@ -16,6 +16,7 @@ pub data Effect {
   participant_average: F64,
   nonparticipant_average: F64,
   difference: F64,
+  untied_count: Int,    // The pairs whose outcomes differ. The test learns nothing from the others.
   margin: F64,          // Half the width of the 95% interval.
   bias_to_doubt: F64?,  // The Γ at which it could be chance, or none if it could be already.
   bias_to_erase: F64,   // The Γ that could cause all of it. Infinite if no pair goes the other way.
@@ -46,6 +47,7 @@ pub fn estimate(pairs: [PairOutcomes]) -> Effect {
     participant_average: number.average(pairs.map(pair => pair.participant)),
     nonparticipant_average: number.average(pairs.map(pair => pair.nonparticipant)),
     difference: average / number.units_in_one,
+    untied_count: differences.count(each => each != 0),
     margin: z * (scatter / (count * (count - z * z))).sqrt() / number.units_in_one,
     bias_to_doubt: bias_to_doubt(toward, against, noise),
     bias_to_erase: if gains == losses { 1.0 } else { toward / against },

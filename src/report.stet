@@ -185,8 +185,10 @@ fn shown(roster: Roster, matched: Matching, estimate: Estimate) -> Text {
     )
   }
 
-  if estimate.pair_count < 30 {
-    lines.push("With fewer than 30 pairs, the interval and the hidden bias are only rough.")
+  if estimate.effect.untied_count < 30 {
+    lines.push(
+      "With fewer than 30 pairs whose outcomes differ, the interval and the hidden bias are only rough."
+    )
   }
 
   lines.push(

@@ -89,7 +89,7 @@ test "a small study with a blank outcome says what its estimate rests on" {
       Difference: -2.00 (95% interval -2.00 to -2.00)
       This speaks for 6 of the 7 participants.
       It leaves out 1 pair with a blank outcome. The rest are still balanced.
-      With fewer than 30 pairs, the interval and the hidden bias are only rough.
+      With fewer than 30 pairs whose outcomes differ, the interval and the hidden bias are only rough.
       A plain comparison of all the children would have said -3.00.
 
     Hidden bias
