@@ -143,6 +143,11 @@ test "a tiny difference gets more places, and one within chance is called that" 
   expect text.contains("A gamma of 2.00 could account for all of it")
 }
 
+test "a small difference that's the same in every pair isn't printed as 0" {
+  text = finding_for(List.filled(40, ("free,0.504", "free,0.5")))
+  expect text.contains("Difference: +0.0040 (95% interval +0.0040 to +0.0040)")
+}
+
 test "a gamma is rounded down, and one that's exact to two places is left as it is" {
   expect times(169.0 / 10.0) == "16.90"
   for hundredths in 100..2000 {
