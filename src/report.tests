@@ -1,4 +1,5 @@
 import ./made_up
+import ./printed { Printed }
 
 const lenient = Standard { max_gap: 0.1, min_pairs: 6 }
 
@@ -146,6 +147,26 @@ test "a tiny difference gets more places, and one within chance is called that" 
 test "a small difference that's the same in every pair isn't printed as 0" {
   text = finding_for(List.filled(40, ("free,0.504", "free,0.5")))
   expect text.contains("Difference: +0.0040 (95% interval +0.0040 to +0.0040)")
+}
+
+test "in any unit, the difference and the backgrounds' averages are shown to two digits" {
+  unit = 0.1.powi(each(0..=6))
+  gainers = each(1, 7, 40)
+  var rows: Text = made_up.header
+  for at in 0..40 {
+    prior = unit * F64(at % 4)
+    outcome = if at < gainers { unit } else { 0.0 }
+    rows += "p{at},s{at},yes,{prior},1,free,{outcome}\nn{at},s{at},no,{prior},1,free,0\n"
+  }
+
+  input = study.parse(rows, made_up.columns)
+  text = of_analysis(input.roster, analysis.analyze(input, lenient), lenient)
+  output = Printed { exit_code: 0, report: text, pairs_file: "" }
+  difference = unit * F64(gainers) / 40.0
+  expect printed.numbers_in(output.section("Outcome")[1])[0].is_near(difference, 0.05 * difference)
+
+  priors = printed.numbers_in(output.section("Backgrounds")[2])
+  for column in [0, 1, 3, 4] { expect priors[column].is_near(1.5 * unit, 0.05 * unit) }
 }
 
 test "a gamma is rounded down, and one that's exact to two places is left as it is" {
