@@ -37,6 +37,6 @@ The spec is a brief, so these were decided here. The owner may want them otherwi
 - Ties between equally close children go by a hash of the id, so renaming children can change pairs.
 - The regression pulls its weights slightly toward 0, so that it always has an answer. The school
   isn't in it.
-- Gammas are rounded down.
+- Gammas are rounded down. Averages and differences have two places, or more if they're small.
 - `--pairs` is written even if the estimate is withheld, and then has the last round's pairs. It's
   refused if it names the input. A cell that a spreadsheet would run as a formula gets a `'`.

@@ -99,12 +99,18 @@ fn backgrounds(roster: Roster, matched: Matching) -> Text {
   ]
 
   for at, measure in matched.measures {
+    before = matched.before[at]
     after = matched.last_round().comparisons[at]
-    is_share = measure is not :number(_)
+    style: Style = if measure is :number(_) {
+      :plain(places_for(max(largest_average(before), largest_average(after))))
+    } else {
+      :percent
+    }
+
     rows.push(
       [measure.label(roster)]
-        + comparison_cells(matched.before[at], is_share)
-        + comparison_cells(after, is_share)
+        + comparison_cells(before, style)
+        + comparison_cells(after, style)
         + [Text(verdict_words(after.verdict))]
     )
   }
@@ -112,17 +118,30 @@ fn backgrounds(roster: Roster, matched: Matching) -> Text {
   section("Backgrounds", rows, [:left, :right, :right, :right, :right, :right, :right, :left])
 }
 
-fn comparison_cells(comparison: Comparison, is_share: Bool) -> List<Text> {
+// How one measure's averages are written.
+type Style = percent | plain(places: Int)
+
+fn largest_average(comparison: Comparison) -> F64 {
+  max(
+    (comparison.participant_average else 0.0).abs(),
+    (comparison.nonparticipant_average else 0.0).abs(),
+  )
+}
+
+fn comparison_cells(comparison: Comparison, style: Style) -> List<Text> {
   [
-    average_cell(comparison.participant_average, is_share),
-    average_cell(comparison.nonparticipant_average, is_share),
+    average_cell(comparison.participant_average, style),
+    average_cell(comparison.nonparticipant_average, style),
     comparison.gap.map(gap => fixed(gap, 3)) else "-",
   ]
 }
 
-fn average_cell(average: F64?, is_share: Bool) -> Text {
+fn average_cell(average: F64?, style: Style) -> Text {
   value = average else return "-"
-  if is_share { "{fixed(100.0 * value, 1)}%" } else { fixed(value, 2) }
+  match style {
+    :percent => "{fixed(100.0 * value, 1)}%"
+    :plain(places) => fixed(value, places)
+  }
 }
 
 table verdict_words(verdict: Verdict) -> Str {
@@ -168,7 +187,7 @@ fn failures(roster: Roster, matched: Matching, round: Check) -> List<Text> {
 
 fn shown(roster: Roster, matched: Matching, estimate: Estimate) -> Text {
   Effect { participant_average, nonparticipant_average, difference, margin, .. } = estimate.effect
-  places = places_for(margin)
+  places = places_for(if margin > 0.0 { margin } else { difference.abs() })
   var lines: List<Text> = [
     "Participants average {fixed(participant_average, places)}, and their matches "
       + "{fixed(nonparticipant_average, places)}.",
@@ -197,10 +216,10 @@ fn shown(roster: Roster, matched: Matching, estimate: Estimate) -> Text {
   paragraph("Outcome", lines)
 }
 
-// Two decimal places, or as many more as it takes to show two digits of the margin.
-fn places_for(margin: F64) -> Int {
+// Two decimal places, or as many more as it takes to show two digits of `size`.
+fn places_for(size: F64) -> Int {
   var places = 2
-  while places < 6 and 0.0 < margin < 10.0.powi(1 - places) { places += 1 }
+  while places < 15 and 0.0 < size < 10.0.powi(1 - places) { places += 1 }
   places
 }
 
