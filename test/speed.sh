@@ -1,0 +1,22 @@
+#!/bin/sh
+# Runs large studies of awkward shapes through the built program, $PROGRAM. Each takes a second or
+# two, and would take minutes if the time grew with the square of its size.
+set -eu
+
+# Makes 150,000 children, who are spread evenly over this many schools and kinds of background.
+expect_quick() {
+  schools=$1
+  kinds=$2
+  awk -v schools="$schools" -v kinds="$kinds" 'BEGIN {
+    srand(1)
+    print "id,school,joined,kind,outcome"
+    for (id = 0; id < 150000; id++) {
+      printf "c%d,s%d,%d,%d,%d\n", id, id % schools, rand() < 0.4, id % kinds, 10 * rand()
+    }
+  }' > study.csv
+
+  timeout 40 "$PROGRAM" study.csv "$3" kind > report ||
+    { echo "$schools schools, $kinds kinds, $3: exit code $?"; exit 1; }
+}
+
+expect_quick 1 2 --category
