@@ -19,4 +19,7 @@ expect_quick() {
     { echo "$schools schools, $kinds kinds, $3: exit code $?"; exit 1; }
 }
 
-expect_quick 1 2 --category
+for kinds in 1 2 5; do
+  expect_quick 1 "$kinds" --category
+  expect_quick 1 "$kinds" --number
+done
