@@ -67,9 +67,9 @@ output couldn't be written.
 The interval allows for chance only, and not for the small gaps that balance permits. With many
 thousands of pairs those matter more than chance does, so lower `--max-gap`.
 
-A million children at 1,000 schools take about 10 seconds and 500 MB. Time grows up to the square of
-a school's size: 100,000 children at one school take 2 seconds if their backgrounds vary, and 3
-minutes if there are only two kinds of child.
+A million children at 1,000 schools take about 10 seconds and 500 MB. With several number columns,
+time can grow up to the square of a school's size: 100,000 children at one school take about 10
+seconds with four.
 
 ## What's proved
 These hold of what the analysis returns, on every run that finishes. The numbers are the rules in

@@ -1,5 +1,5 @@
 // Pairs participants with nonparticipants at the same school, closest first.
-import ./profile { Profile }
+import ./profile { Profile, Term }
 import ./roster { Child }
 
 // The most that a pair's scores may differ by.
@@ -73,18 +73,37 @@ fn Candidates.search_key(self, child: Size) -> (Str, Bool, F64) {
   (@children[child].school, @children[child].joined, @scores[child])
 }
 
+// Children with the same key here make equally close pairs with anyone.
+fn Candidates.twin_key(self, child: Size) -> ((Str, Bool, F64), [Term]) {
+  (@search_key(child), @profiles[child].terms[..])
+}
+
+// Children who have one twin key, in the roster's order. Ties go to the earlier child, so a search
+// only needs the first who isn't paired, however many there are.
+type Twins { members: [Size] }
+
+// Returns the first who isn't paired, or the last if all are.
+fn Twins.next_up(edit self, is_paired: [Bool]) -> Size {
+  while @members.size > 1 and is_paired[@members[0]] { @members = @members[1..] }
+  @members[0]
+}
+
 // Returns the closest pair that `child` can make with a child who isn't paired yet.
-fn Candidates.closest_pair(self, child: Size, order: [Size], is_paired: [Bool]) -> Pair? {
+fn Candidates.closest_pair(self, child: Size, edit groups: [Twins], is_paired: [Bool]) -> Pair? {
   require not is_paired[child]
   claim if result is some(pair) { is_available(pair, self, is_paired) }
 
   (school, joined, score) = @search_key(child)
-  middle = order.partition_point(other => @search_key(other) < (school, not joined, score))
+  middle =
+    groups.partition_point(twins => @search_key(twins.members[0]) < (school, not joined, score))
 
   var best: Pair? = none
   for step in [1, -1] {
     var at = if step > 0 { middle } else { middle - 1 }
-    while order.get(at) is some(other) and @pair(child, other) is some(pair) {
+    while 0 <= at < groups.size {
+      other = groups[at].next_up(is_paired)
+      pair = @pair(child, other) else break
+
       // From here on, the scores alone are farther apart than the best pair is.
       if best is some(closest) and score_distance(@scores[other] - score) > closest.distance {
         break
@@ -119,7 +138,9 @@ pub fn closest_first(candidates: Candidates) -> List<Pair> {
 
   count = candidates.children.size
   var order = List.filled_by(count, child => Size(child))
-  order.sort_by(child => candidates.search_key(child))
+  order.sort_by(child => candidates.twin_key(child))
+  var groups =
+    order.chunks_by(child => candidates.twin_key(child)).map(members => Twins { members })
 
   var pairs = List<Pair>(), is_paired = List.filled(count, false)
   var waiting = order.filter(child => candidates.children[child].joined), chain = List<Size>()
@@ -128,7 +149,7 @@ pub fn closest_first(candidates: Candidates) -> List<Pair> {
     invariant every pair in pairs { is_allowed(pair, candidates.children, candidates.scores) }
 
     if is_paired[child] { continue }
-    pair = candidates.closest_pair(child, order, is_paired) else continue
+    pair = candidates.closest_pair(child, edit groups, is_paired) else continue
     partner = if pair.participant == child { pair.nonparticipant } else { pair.participant }
     if chain.last() == partner {
       is_paired[pair.participant] = true

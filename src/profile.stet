@@ -8,6 +8,8 @@ import ./roster { Child, Roster }
 // one upsets the balance more, so it has to count as farther.
 pub data Term { measure: Size, value: F64 }
 
+Term is Ordered
+
 // One term for each background column, in the same order for every child. Other coordinates are 0.
 pub data Profile { terms: List<Term> }
 
