@@ -23,3 +23,6 @@ for kinds in 1 2 5; do
   expect_quick 1 "$kinds" --category
   expect_quick 1 "$kinds" --number
 done
+
+# A category for each classroom.
+expect_quick 1000 30000 --category
