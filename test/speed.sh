@@ -24,5 +24,8 @@ for kinds in 1 2 5; do
   expect_quick 1 "$kinds" --number
 done
 
-# A category for each classroom.
-expect_quick 1000 30000 --category
+# With this many kinds, each is at just one school, as a classroom is.
+for kinds in 1000 10000 30000; do
+  expect_quick 1000 "$kinds" --category
+  expect_quick 1000 "$kinds" --number
+done
