@@ -12,9 +12,6 @@ pub type Hundredths = Decimal(2)
 // the groups comparable.
 pub type GapLimit = Hundredths where 0 <= it <= 0.25, "must be from 0 to 0.25"
 
-// Positions in the roster.
-pub data Groups { participants: List<Size>, nonparticipants: List<Size> }
-
 pub type Verdict = balanced | averages_differ | spreads_differ | ranks_differ | no_values
 
 // The rule, as README.md gives it. To keep to whole numbers, each average is multiplied by both
@@ -55,13 +52,15 @@ spec fn numbers_are_alike(a: [Number], b: [Number], limit: GapLimit) -> Bool {
 }
 
 // One group's values of one measure, in millionths.
-pub type Sums { count: Size, total: i128, squares: i128 }
+type Sums { values: ProofOnly<List<Number>>, count: Size, total: i128, squares: i128 }
+  claim @count == @values.size
+  claim @total == total(@values) and @squares == total_of_squares(@values)
 
 fn Sums.new(values: [Number]) -> Sums {
-  claim result.count == values.size
-  claim result.total == total(values) and result.squares == total_of_squares(values)
+  claim result.values == values
 
   Sums {
+    values: proof_only(values),
     count: values.size,
     total: values.sum(value => i128(value.units)),
     squares: values.sum(value => i128(value.units) * value.units),
@@ -110,14 +109,20 @@ pub data Comparison {
 fn compare(a: [Number], b: [Number], limit: GapLimit, compares_spreads: Bool) -> Comparison {
   claim (result.verdict is :balanced) == are_alike(a, b, limit, compares_spreads)
 
-  first = Sums(a)
-  second = Sums(b)
+  compare_sums(Sums(a), Sums(b), limit, compares_spreads)
+}
+
+fn compare_sums(first: Sums, second: Sums, limit: GapLimit, compares_spreads: Bool) -> Comparison {
+  spec a = first.values
+  spec b = second.values
+  claim (result.verdict is :balanced) == are_alike(a, b, limit, compares_spreads)
+
   scaled = Scaled(first, second)
   prove scaled.gap.value() == scaled_average(a, b) - scaled_average(b, a)
   prove scaled.first_variance.value() == scaled_variance(a, b)
   prove scaled.second_variance.value() == scaled_variance(b, a)
 
-  verdict: Verdict = if a.is_empty() or b.is_empty() {
+  verdict: Verdict = if first.count == 0 or second.count == 0 {
     :no_values
   } else if scaled.averages_differ(limit) {
     :averages_differ
@@ -180,6 +185,55 @@ fn values_of(measure: Measure, children: [Child], members: [Size]) -> List<Numbe
   members.filter_map(member => measure.value(children[member]))
 }
 
+// Some of the children, by their positions. Their categories are counted once and for all, since a
+// column can have thousands.
+pub type Group {
+  pub readonly children: [Child],
+  pub readonly members: List<Size>,
+  tally: Map<(Size, Text), Int>,
+}
+  claim is_tally_of(@tally, @children, @members)
+
+spec fn is_tally_of(tally: Map<(Size, Text), Int>, children: [Child], members: [Size]) -> Bool {
+  every column: Size {
+    every value: Text {
+      (tally.get((column, value)) else 0) == members.count(at => is_in(children, at, column, value))
+    }
+  }
+}
+
+pub fn Group.new(children: [Child], take members: List<Size>) -> Group {
+  claim result.children == children and result.members == old members
+
+  var tally = Map<(Size, Text), Int>()
+  for done, member in members {
+    invariant is_tally_of(tally, children, members[..done])
+
+    for next, category in children[member].categories {
+      invariant every column: Size {
+        every value: Text {
+          (tally.get((column, value)) else 0)
+            == members[..done].count(at => is_in(children, at, column, value))
+              + Int(column < next and is_in(children, member, column, value))
+        }
+      }
+
+      tally.get_or_insert((next, category), 0) += 1
+    }
+  }
+
+  Group { children, members, tally }
+}
+
+fn Group.sums_in(self, column: Size, value: Text) -> Sums {
+  claim result.values == cells_of(:category(column, value), @children, @members)
+
+  spec cells = cells_of(:category(column, value), @children, @members)
+  proof squares_of_share(cells)
+  total = 1_000_000 * i128(@tally.get((column, value)) else 0)
+  Sums { values: proof_only(cells), count: @members.size, total, squares: 1_000_000 * total }
+}
+
 pub spec fn is_balanced_on(
   measure: Measure,
   children: [Child],
@@ -194,17 +248,17 @@ pub spec fn is_balanced_on(
 
 // The spread and the ranks of a yes-or-no measure follow from its average, so only numbers' are
 // compared.
-pub fn compare_on(
-  measure: Measure,
-  children: [Child],
-  groups: Groups,
-  limit: GapLimit,
-) -> Comparison {
+pub fn compare_on(measure: Measure, first: Group, second: Group, limit: GapLimit) -> Comparison {
+  proved require first.children == second.children
   claim (result.verdict is :balanced)
-    == is_balanced_on(measure, children, groups.participants, groups.nonparticipants, limit)
+    == is_balanced_on(measure, first.children, first.members, second.members, limit)
 
-  a = values_of(measure, children, groups.participants)
-  b = values_of(measure, children, groups.nonparticipants)
+  if measure is :category(column, value) {
+    return compare_sums(first.sums_in(column, value), second.sums_in(column, value), limit, false)
+  }
+
+  a = values_of(measure, first.children, first.members)
+  b = values_of(measure, second.children, second.members)
   if measure is :number(_) { compare_numbers(a, b, limit) } else { compare(a, b, limit, false) }
 }
 

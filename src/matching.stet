@@ -1,6 +1,6 @@
 // Pairs the children, and tightens the matching until it's balanced or too few pairs remain. It's
 // given only the roster, so it can't see an outcome.
-import ./balance { Comparison, GapLimit, Groups }
+import ./balance { Comparison, GapLimit, Group }
 import ./likelihood
 import ./measure { Measure }
 import ./pairing { Candidates, Pair }
@@ -31,20 +31,13 @@ pub data Matching {
 
 pub fn Matching.last_round(self) -> read Check { @rounds[@rounds.size - 1] }
 
-fn everyone(children: [Child]) -> Groups {
-  var groups = Groups { participants: [], nonparticipants: [] }
+fn everyone(children: [Child], joined: Bool) -> Group {
+  var members = List<Size>()
   for at, child in children {
-    if child.joined { groups.participants.push(at) } else { groups.nonparticipants.push(at) }
+    if child.joined == joined { members.push(at) }
   }
 
-  groups
-}
-
-fn groups_of(pairs: [Pair]) -> Groups {
-  Groups {
-    participants: pairs.map(pair => pair.participant),
-    nonparticipants: pairs.map(pair => pair.nonparticipant),
-  }
+  Group(children, members)
 }
 
 pub spec fn is_balanced(
@@ -64,8 +57,9 @@ pub fn check(pairs: [Pair], children: [Child], measures: [Measure], limit: GapLi
   claim result.pair_count == pairs.size
   claim result.passes() == is_balanced(pairs, children, measures, limit)
 
-  groups = groups_of(pairs)
-  comparisons = measures.map(each => balance.compare_on(each, children, groups, limit))
+  joined = Group(children, pairs.map(pair => pair.participant))
+  others = Group(children, pairs.map(pair => pair.nonparticipant))
+  comparisons = measures.map(each => balance.compare_on(each, joined, others, limit))
   Check { pair_count: pairs.size, comparisons }
 }
 
@@ -198,9 +192,10 @@ pub fn match_children(roster: Roster, standard: Standard) -> Matching {
   kept = rounds[rounds.size - 1].pair_count
   prove identical(loosest[..kept] + loosest[kept..], loosest)
 
-  unpaired = everyone(children)
+  joined = everyone(children, joined: true)
+  others = everyone(children, joined: false)
   Matching {
-    before: measures.map(each => balance.compare_on(each, children, unpaired, standard.max_gap)),
+    before: measures.map(each => balance.compare_on(each, joined, others, standard.max_gap)),
     measures,
     log_odds,
     rounds,
