@@ -13,6 +13,16 @@ The spec is a brief, so these were decided here. The owner may want them otherwi
 - **What if an outcome is blank?** Leaving that child out beforehand would let outcomes choose the
   pairs. So the child is paired as usual, the pair is left out of the estimate, and the pairs that
   are left have to be enough, and balanced, too.
+- **What if a background number is blank?** The child is paired as usual, mostly with another whose
+  cell is blank. What the blanks hide is then hidden bias, which a large study can take for a small
+  effect. The alternative is to count such participants as unmatched.
+- **Is an approximate test enough?** If fewer than 30 pairs have outcomes that differ, the report
+  warns that it's rough, but may still say that it's beyond chance. The alternative is an exact test.
+- **Are six places enough?** A background whose values are all under 0.0000005 is read as 0, and so
+  looks balanced. The alternative is to refuse such a column.
+- **May `--pairs` replace any file?** It does, unless it can tell that the file is the input. It
+  can't in `cat a.csv | pairup - --pairs a.csv`, and `--pairs a > a` loses the report. The
+  alternative is to replace only an earlier pairs file.
 
 ## Rules that must always hold
 1. No child appears in two pairs.
@@ -26,7 +36,7 @@ The spec is a brief, so these were decided here. The owner may want them otherwi
 
 ## Other rules
 - Spaces around a cell are dropped. Apart from `joined`, case matters, so "Oak" and "oak" are two
-  schools.
+  schools. So does how an accent is encoded, and the ids 007 and 7 are two children.
 - A number is from -1,000,000,000 to 1,000,000,000, and is rounded to six places. `NA` isn't a blank.
 - One bad cell, blank id or school, or repeated id refuses the whole file, and no row is skipped.
 - A column can have only one use, and columns that aren't named are ignored.

@@ -65,7 +65,8 @@ output couldn't be written.
    them rough if fewer than 30 pairs have outcomes that differ.
 
 The interval allows for chance only, and not for the small gaps that balance permits. With many
-thousands of pairs those matter more than chance does, so lower `--max-gap`.
+thousands of pairs those matter more than chance does, so lower `--max-gap`. Nor does it allow for
+what a blank background cell hides.
 
 A million children at 1,000 schools take about 10 seconds and 500 MB. With several number columns,
 time can grow up to the square of a school's size: 100,000 children at one school take about 10
@@ -84,8 +85,8 @@ NOTES.md.
   in the same order, the matching is the same whatever their outcomes are.
 - **Balance (5).** There's an estimate exactly when there are enough pairs and every measure is
   balanced, both with and without the pairs that lack an outcome. The verdict follows step 3's
-  formula on the paired children's own cells, with no rounding, and no column or category lacks a
-  measure.
+  formula on the paired children's own cells, as read to six places, and on their ranks, with no
+  more rounding. No column or category lacks a measure.
 - **Nothing leaks (5).** Whatever the reason for withholding, the report's text is the same for any
   values of the outcomes. It can depend on which of them are blank.
 - **The estimate is of those pairs.** The averages, difference, interval and gammas are worked out
@@ -105,12 +106,13 @@ the pairs file. The proofs assume the claims of Stet's own libraries.
 ## What's only tested
 Many of these tests draw small studies, with up to four background columns, blank cells and blank
 outcomes, and compare the command's output with a plain reading that shares none of its code.
-- That a run finishes, without a panic.
+- That a run finishes, without a panic, and that large studies of several shapes are quick.
 - Reading the options and the file: that every row becomes one child with that row's cells, and that
   the order of the rows makes no difference.
 - The likelihoods, against known odds and the equations of the best fit.
 - That the closest pairs are made first and none is missed, against a plain search.
+- That whatever stray values there are, neither group behind an estimate tends to start higher.
 - The interval, gammas and plain comparison, against their definitions and studies with a known
-  effect.
+  effect. The warning that they're rough, against an exact test on yes-or-no outcomes.
 - The exit code, and the text of the report and the pairs file. That includes the reason for
   withholding, each unmatched participant's reason, and that the two agree on the count for each.
