@@ -31,6 +31,7 @@ pub fn analyze(input: Study, standard: Standard) -> Analysis {
     matching.is_fair(pair, input.roster.children, result.matching.log_odds)
   }
 
+  claim matching.sets_blanks_aside(result.matching, input.roster.children)
   claim matching.is_tightened(result.matching, input.roster.children, standard)
   claim measure.covers(result.matching.measures, input.roster)
   claim (result.finding is :shown(_))

@@ -43,6 +43,24 @@ test "the interval usually holds 0 when the club does nothing" {
   expect shown >= 36 and misses <= 6
 }
 
+test "blank scores don't invent an effect when the club does nothing" {
+  share = each(0.15, 0.4)
+  var shown = 0, misses = 0
+  for seed in 0..20 {
+    var rng = random.new(1000 + seed)
+    rows = made_up.rows(seed, 1500, effect: 0.0).map(row => {
+      if rng.chance(share) { row.with_prior("") } else { row }
+    })
+
+    if analysis_of(rows).finding is :shown(estimate) {
+      shown += 1
+      if estimate.effect.bias_to_doubt is not none { misses += 1 }
+    }
+  }
+
+  expect shown >= 18 and misses <= 3
+}
+
 test "the fewest pairs allowed are enough, and one fewer isn't" {
   expect analysis_of(twins(30)).finding is :shown(estimate) and estimate.effect.difference == 2.0
   expect analysis_of(twins(29)).finding is :too_few_pairs
@@ -85,9 +103,7 @@ test "whatever stray values there are, neither compared group tends to start hig
   var rng = random.new(seed)
   share = 0.1 * rng.float()
   rows = made_up.rows(seed, 400, effect: 0.0).map(row => {
-    var cells = row.background.split(',').map(cell => Text(cell))
-    if rng.chance(share) { cells[3] = "{strays[rng.below(2)]}" }
-    Row { ..row, background: cells.join(",") }
+    if rng.chance(share) { row.with_prior("{strays[rng.below(2)]}") } else { row }
   })
 
   input = made_up.study_of(rows)

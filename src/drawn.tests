@@ -16,6 +16,8 @@ pub data Pupil {
   outcome: F64?,
 }
 
+pub fn Pupil.lacks_a_number(self) -> Bool { @numbers.any(cell => cell is none) }
+
 pub data Drawn { columns: Columns, pupils: List<Pupil>, standard: Standard }
 
 const gap_limits: List<GapLimit> = [0, 0.05, 0.1, 0.1, 0.25, 0.25]

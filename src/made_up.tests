@@ -16,6 +16,12 @@ pub const header = "id,school,joined,prior,absences,lunch,outcome\n"
 // A row's cells, apart from the outcome, which comes last.
 pub data Row { background: Text, outcome: Text }
 
+pub fn Row.with_prior(self, prior: Str) -> Row {
+  var cells = @background.split(',').map(cell => Text(cell))
+  cells[3] = prior
+  Row { ..self, background: cells.join(",") }
+}
+
 // Children with low prior scores and free lunches are likelier to join, and do worse with or
 // without the club. So a plain comparison is about 8 points too low.
 pub fn rows(seed: Int, count: Size, effect: F64) -> List<Row> {

@@ -1,4 +1,5 @@
 // These tests run the real main on a simulated machine.
+import random
 import tasks
 import server/scenarios { CommandResult, check_all_or_nothing, read_file, run_command, write_file }
 import ./drawn { Drawn, Pupil }
@@ -270,6 +271,7 @@ fn run_on(sample: Drawn) -> Printed {
 // Each status in the pairs file, with the report's words for it.
 const statuses: List<(Text, Text)> = [
   ("paired", "paired"),
+  ("blank_number", "had a blank background number"),
   ("alone_at_school", "had no nonparticipant at their school"),
   ("no_close_match", "had no close nonparticipant left"),
   ("dropped", "lost their pair in tightening"),
@@ -304,8 +306,11 @@ fn expect_true_statuses(sample: Drawn, output: Printed) {
     expect row.school == sample.pupil(row.participant).school
     others = sample.pupils.filter(pupil => not pupil.joined and pupil.school == row.school)
 
-    if row.partner != "" {
+    if sample.pupil(row.participant).lacks_a_number() {
+      expect row.status == "blank_number" and row.partner == ""
+    } else if row.partner != "" {
       expect row.status == "paired" and row.partner == first.partner
+      expect not sample.pupil(row.partner).lacks_a_number()
       expect others.any(pupil => pupil.id == row.partner) and partners.add(row.partner)
     } else if first.partner != "" {
       expect row.status == "dropped"
@@ -318,6 +323,23 @@ fn expect_true_statuses(sample: Drawn, output: Printed) {
 test "the report and the pairs file give each participant the same, true status" (seed: u32)
     with scenarios {
   sample = Drawn(seed)
+  with_tool(() => {
+    output = run_on(sample)
+    expect_counts_agree(sample, output)
+    expect_true_statuses(sample, output)
+  })
+}
+
+test "the statuses are true with any share of blanks, in any number column" (seed: u32)
+    with scenarios {
+  var sample = Drawn(seed), rng = random.new(seed)
+  share = [0.05, 0.3, 0.8, 1.0][rng.below(4)]
+  for edit pupil in sample.pupils {
+    if not pupil.numbers.is_empty() and rng.chance(share) {
+      pupil.numbers[rng.below(pupil.numbers.size)] = none
+    }
+  }
+
   with_tool(() => {
     output = run_on(sample)
     expect_counts_agree(sample, output)

@@ -163,10 +163,21 @@ pub spec fn is_fair(pair: Pair, children: [Child], log_odds: [F64]) -> Bool {
     ).abs() <= 0.2
 }
 
+// Nobody with a blank background number is in a pair, and each such participant is unmatched.
+pub spec fn sets_blanks_aside(matched: Matching, children: [Child]) -> Bool {
+  every at, child in children {
+    if child.numbers.has(none) {
+      not matched.pairs.any(pair => pair.participant == at or pair.nonparticipant == at)
+        and matched.unmatched.count(each => each.participant == at) == Int(child.joined)
+    }
+  }
+}
+
 pub fn match_children(roster: Roster, standard: Standard) -> Matching {
   claim pairing.share_no_child(result.pairs, roster.children)
   claim every pair in result.pairs { is_fair(pair, roster.children, result.log_odds) }
   claim unmatched.accounts_for_all(roster.children, result.pairs, result.unmatched)
+  claim sets_blanks_aside(result, roster.children)
   claim measure.covers(result.measures, roster)
   claim is_tightened(result, roster.children, standard)
   claim result.pairs.size <= standard.min_pairs
