@@ -13,9 +13,6 @@ The spec is a brief, so these were decided here. The owner may want them otherwi
 - **What if an outcome is blank?** Leaving that child out beforehand would let outcomes choose the
   pairs. So the child is paired as usual, the pair is left out of the estimate, and the pairs that
   are left have to be enough, and balanced, too.
-- **What if a background number is blank?** The child is paired as usual, mostly with another whose
-  cell is blank. What the blanks hide is then hidden bias, which a large study can take for a small
-  effect. The alternative is to count such participants as unmatched.
 - **Is an approximate test enough?** If fewer than 30 pairs have outcomes that differ, the report
   warns that it's rough, but may still say that it's beyond chance. The alternative is an exact test.
 - **Are six places enough?** A background whose values are all under 0.0000005 is read as 0, and so
@@ -33,6 +30,8 @@ The spec is a brief, so these were decided here. The owner may want them otherwi
    outcomes' values is shown.
 6. The matching is tightened until it's balanced or too few pairs remain, and no further.
 7. A difference is never shown without how much hidden bias could explain it away.
+8. Nobody with a blank background number is in a pair, and every such participant is counted as
+   unmatched.
 
 ## Other rules
 - Spaces around a cell are dropped. Apart from `joined`, case matters, so "Oak" and "oak" are two
@@ -40,8 +39,12 @@ The spec is a brief, so these were decided here. The owner may want them otherwi
 - A number is from -1,000,000,000 to 1,000,000,000, and is rounded to six places. `NA` isn't a blank.
 - One bad cell, blank id or school, or repeated id refuses the whole file, and no row is skipped.
 - A column can have only one use, and columns that aren't named are ignored.
-- A number's balance is judged on the cells that aren't blank. If a paired group has none, it isn't
-  balanced.
+- A participant with a blank background number has the status `blank_number`. That reason wins over
+  the others, and the report lists it first. A participant whose school's nonparticipants all have
+  blanks "had no close nonparticipant left".
+- Children with a blank number still count in the likelihoods and their standard deviation, the
+  totals, the table's "all" columns and "is blank" rows, and the plain comparison.
+- A number's averages are of the cells that aren't blank. With no pairs, nothing is balanced.
 - Equal numbers share the average of their ranks. The gaps that the report prints are never of ranks.
 - Variances divide by the group's size, and not by one less.
 - Ties between equally close children go by a hash of the id, so renaming children can change pairs.

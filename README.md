@@ -11,15 +11,15 @@ explain that difference away. Give it made-up or anonymous rows.
 The example is made up, with a true effect of +4. Its [report](examples/club.txt) ends:
 
     Outcome
-      Participants average 61.08, and their matches 56.15.
-      Difference: +4.93 (95% interval +3.46 to +6.40)
-      This speaks for 149 of the 178 participants.
+      Participants average 61.18, and their matches 56.00.
+      Difference: +5.18 (95% interval +3.72 to +6.63)
+      This speaks for 146 of the 178 participants.
       A plain comparison of all the children would have said -3.50.
 
     Hidden bias
       Something unmeasured may give one child of a pair gamma times the other's odds of joining.
-      The difference could be chance with a gamma of 2.37 or more.
-      A gamma of 3.85 could account for all of it.
+      The difference could be chance with a gamma of 2.58 or more.
+      A gamma of 4.28 could account for all of it.
 
 A gamma near 1 means a fragile result. To see an estimate withheld, and to get the pairs:
 
@@ -41,6 +41,10 @@ Name at least one background column, and only ones that were measured before the
 missing number blank. A code such as 999 is read as a number and spoils the matching, which the
 report may then mark with `RANKS DIFFER`.
 
+A child with a blank in any `--number` column is never paired, so a number column with many blanks
+costs pairs. A blank `--category` cell is a category of its own, and what it hides is still hidden
+bias.
+
 | Option | Meaning |
 |-|-|
 | `--max-gap SD` | How far apart balanced averages may be: 0 to 0.25 standard deviations, 0.1 by default |
@@ -52,8 +56,9 @@ output couldn't be written.
 
 ## Method
 1. **Likelihood.** A logistic regression on the backgrounds gives each child's log odds of joining.
-2. **Pairs.** Two children may pair if they're at one school and their log odds are within 0.2
-   standard deviations. The closest pairs, in log odds and backgrounds together, are made first.
+2. **Pairs.** Two children may pair if they're at one school, neither has a blank background number,
+   and their log odds are within 0.2 standard deviations. The closest pairs, in log odds and
+   backgrounds together, are made first.
 3. **Balance.** The measures are each number, each category, and whether a number is blank. One is
    balanced if the groups' averages differ by at most `--max-gap` × √(the mean of their variances).
    For a number, neither variance may be over twice the other, and its ranks among the paired
@@ -66,7 +71,7 @@ output couldn't be written.
 
 The interval allows for chance only, and not for the small gaps that balance permits. With many
 thousands of pairs those matter more than chance does, so lower `--max-gap`. Nor does it allow for
-what a blank background cell hides.
+what a blank category hides.
 
 A million children at 1,000 schools take about 10 seconds and 500 MB. With several number columns,
 time can grow up to the square of a school's size: 100,000 children at one school take about 10
@@ -99,6 +104,8 @@ NOTES.md.
   round's pairs. That the ones it drops are the farthest is only tested.
 - **Hidden bias (7).** A report with an estimate ends with that estimate's section on hidden bias.
   What the section says is only tested.
+- **Blank numbers (8).** Nobody with a blank background number is on either side of a pair, and
+  every such participant is listed as unmatched.
 
 The command is proved to pass that same analysis and roster to the code that writes the report and
 the pairs file. The proofs assume the claims of Stet's own libraries.
@@ -112,6 +119,7 @@ outcomes, and compare the command's output with a plain reading that shares none
 - The likelihoods, against known odds and the equations of the best fit.
 - That the closest pairs are made first and none is missed, against a plain search.
 - That whatever stray values there are, neither group behind an estimate tends to start higher.
+- That scores which are blank at random don't give an effect to a club that does nothing.
 - The interval, gammas and plain comparison, against their definitions and studies with a known
   effect. The warning that they're rough, against an exact test on yes-or-no outcomes.
 - The exit code, and the text of the report and the pairs file. That includes the reason for

@@ -124,7 +124,7 @@ test "--pairs writes a row for each participant, and leaves the report as it was
     expect run_command("club.csv {club_columns} --pairs pairs.csv").stdout
       == club_report.utf8_lossy()
     pairs = read_file("pairs.csv") else panic("the file was written")
-    expect pairs.lines().size == 1 + 178 and pairs.count(",paired\n") == 149
+    expect pairs.lines().size == 1 + 178 and pairs.count(",paired\n") == 146
   })
 }
 
@@ -350,7 +350,7 @@ test "the statuses are true with any share of blanks, in any number column" (see
 test "the counts agree in studies that have every status at once" with scenarios {
   with_tool(() => {
     var studies = 0
-    for seed in 0..30 {
+    for seed in 0..150 {
       sample = Drawn(seed)
       output = run_on(sample)
       if statuses.any(((_, words)) => output.count_of(words) == 0) { continue }

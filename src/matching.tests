@@ -81,7 +81,8 @@ test "the log odds are the best fit to the file's own cells" (seed: u32) {
 test "pairs are close in log odds, and the first round leaves no two close children apart" (
   seed: u32,
 ) {
-  roster = Drawn(seed).study().roster
+  sample = Drawn(seed)
+  roster = sample.study().roster
   matched = match_children(roster, Standard { max_gap: 0.1, min_pairs: 999 })
   log_odds = matched.log_odds
   limit = 0.2 * plain.variance(log_odds).sqrt()
@@ -89,10 +90,12 @@ test "pairs are close in log odds, and the first round leaves no two close child
     expect (log_odds[pair.participant] - log_odds[pair.nonparticipant]).abs() <= limit + 1e-12
   }
 
+  is_set_aside = roster.children.map(child => sample.pupil(child.id).lacks_a_number())
   for each in matched.unmatched {
+    if is_set_aside[each.participant] { continue }
     school = roster.children[each.participant].school
     for at, other in roster.children {
-      if other.joined or other.school != school { continue }
+      if other.joined or other.school != school or is_set_aside[at] { continue }
       expect matched.pairs.any(pair => pair.nonparticipant == at)
         or (log_odds[each.participant] - log_odds[at]).abs() > max(limit - 1e-12, 0.0)
     }

@@ -35,6 +35,14 @@ pub spec fn is_allowed(pair: Pair, children: [Child], scores: [F64]) -> Bool {
     and (scores[pair.participant] - scores[pair.nonparticipant]).abs() <= 0.2
 }
 
+spec fn is_complete(children: [Child], at: Size) -> Bool {
+  at < children.size and not children[at].numbers.has(none)
+}
+
+spec fn has_no_blank(pair: Pair, children: [Child]) -> Bool {
+  is_complete(children, pair.participant) and is_complete(children, pair.nonparticipant)
+}
+
 // Returns the pair that two children would make, or none if they can't make one.
 fn Candidates.pair(self, child: Size, other: Size) -> Pair? {
   claim if result is some(pair) {
@@ -82,8 +90,17 @@ fn Candidates.twin_key(self, child: Size) -> ((Str, Bool, F64), [Term]) {
 // only needs the first who isn't paired, however many there are.
 type Twins { members: [Size] }
 
+spec fn are_complete(groups: [Twins], children: [Child]) -> Bool {
+  every twins in groups {
+    every member in twins.members { is_complete(children, member) }
+  }
+}
+
 // Returns the first who isn't paired, or the last if all are.
 fn Twins.next_up(edit self, is_paired: [Bool]) -> Size {
+  claim (old @members).has(result)
+  claim every member in @members { (old @members).has(member) }
+
   while @members.size > 1 and is_paired[@members[0]] { @members = @members[1..] }
   @members[0]
 }
@@ -91,6 +108,8 @@ fn Twins.next_up(edit self, is_paired: [Bool]) -> Size {
 // Returns the closest pair that `child` can make with a child who isn't paired yet.
 fn Candidates.closest_pair(self, child: Size, edit groups: [Twins], is_paired: [Bool]) -> Pair? {
   require not is_paired[child]
+  proved require is_complete(@children, child) and are_complete(groups, @children)
+  claim are_complete(groups, @children)
   claim if result is some(pair) { is_available(pair, self, is_paired) }
 
   (school, joined, score) = @search_key(child)
@@ -122,12 +141,13 @@ fn Candidates.closest_pair(self, child: Size, edit groups: [Twins], is_paired: [
 
 spec fn is_available(pair: Pair, candidates: Candidates, is_paired: [Bool]) -> Bool {
   is_allowed(pair, candidates.children, candidates.scores)
+    and has_no_blank(pair, candidates.children)
     and is_paired.get(pair.participant) == false
     and is_paired.get(pair.nonparticipant) == false
 }
 
 // Makes the closest pair of all, then the closest among the children who are left, and so on.
-// Returns them in that order.
+// Returns them in that order. A child with a blank number is never paired.
 //
 // Listing every possible pair would take too much memory. But two children who are each other's
 // closest are sure to be paired, and a chain from each child to their closest always ends in two
@@ -135,9 +155,13 @@ spec fn is_available(pair: Pair, candidates: Candidates, is_paired: [Bool]) -> B
 pub fn closest_first(candidates: Candidates) -> List<Pair> {
   claim share_no_child(result, candidates.children)
   claim every pair in result { is_allowed(pair, candidates.children, candidates.scores) }
+  claim every pair in result { has_no_blank(pair, candidates.children) }
 
   count = candidates.children.size
   var order = List.filled_by(count, child => Size(child))
+
+  // A blank could stand for any value, so nobody is known to be like a child who has one.
+  order.retain(child => not candidates.children[child].has_blank_number())
   order.sort_by(child => candidates.twin_key(child))
   var groups =
     order.chunks_by(child => candidates.twin_key(child)).map(members => Twins { members })
@@ -147,6 +171,10 @@ pub fn closest_first(candidates: Candidates) -> List<Pair> {
   while (chain.pop() else waiting.pop()) is some(child) {
     invariant every each in 0..count { appearances(pairs, each) == Int(is_paired[each]) }
     invariant every pair in pairs { is_allowed(pair, candidates.children, candidates.scores) }
+    invariant every pair in pairs { has_no_blank(pair, candidates.children) }
+    invariant are_complete(groups, candidates.children)
+    invariant every each in chain { is_complete(candidates.children, each) }
+    invariant every each in waiting { is_complete(candidates.children, each) }
 
     if is_paired[child] { continue }
     pair = candidates.closest_pair(child, edit groups, is_paired) else continue

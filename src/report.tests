@@ -26,8 +26,8 @@ test "the report has the rounds, every participant and every measure" {
     Participants: 4 of 6 children
       2  paired
       2  unmatched
+           1 had a blank background number
            1 had no nonparticipant at their school
-           1 had no close nonparticipant left
 
     Backgrounds
                             all     all     gap  paired  paired    gap

@@ -9,6 +9,8 @@ pub data Child {
   categories: List<Text>,  // One for each category column. Blank is a category like any other.
 }
 
+pub fn Child.has_blank_number(self) -> Bool { @numbers.has(none) }
+
 pub type Roster {
   pub readonly number_names: List<Text>,
   pub readonly category_names: List<Text>,

@@ -3,6 +3,7 @@ import ./pairing { Pair }
 import ./roster { Child }
 
 pub table Reason  | description: Str {
+  blank_number    | "had a blank background number"
   alone_at_school | "had no nonparticipant at their school"
   no_close_match  | "had no close nonparticipant left"
   dropped         | "lost their pair in tightening"
@@ -53,7 +54,9 @@ pub fn find(children: [Child], pairs: [Pair], dropped: [Pair]) -> List<Unmatched
     }
 
     if not is_unmatched[participant] { continue }
-    reason: Reason = if was_dropped.has(participant) {
+    reason: Reason = if child.has_blank_number() {
+      :blank_number
+    } else if was_dropped.has(participant) {
       :dropped
     } else if schools_with_others.has(child.school) {
       :no_close_match
