@@ -136,6 +136,69 @@ test "--pairs can't overwrite the input" with scenarios {
   })
 }
 
+const pairs_header = "school,participant,likelihood,match,match_likelihood,status"
+const earlier_pairs = pairs_header + "\nOak,p9,0.5000,n9,0.5000,paired\n"
+
+test "--pairs can't overwrite an input that came through a pipe" with scenarios {
+  with_tool(() => {
+    write_file("club.csv", six_twins)
+    run = run_command("- -n prior --min-pairs 6 --pairs club.csv", input: six_twins)
+    expect run.exit_code == 2 and run.stdout == "" and run.stderr.contains("--pairs")
+    expect read_file("club.csv") == six_twins
+  })
+}
+
+test "--pairs replaces an earlier list of pairs, or an empty file" with scenarios {
+  matched = """
+      round  pairs  out of balance  widest gap
+          1      6               0
+
+    Participants: 6 of 13 children
+      6  paired
+      0  unmatched
+
+    Backgrounds
+                all     all     gap  paired  paired    gap
+             joined  others   in SD  joined  others  in SD
+      prior   52.50   56.43  -0.368   52.50   52.50  0.000  balanced
+
+    """
+
+  shown = """
+
+    Outcome
+      Participants average 57.50, and their matches 55.50.
+      Difference: +2.00 (95% interval -0.18 to +4.18)
+      This speaks for 6 of the 6 participants.
+      With fewer than 30 pairs whose outcomes differ, the interval and the hidden bias are only rough.
+      A plain comparison of all the children would have said -1.79.
+
+    Hidden bias
+      Something unmeasured may give one child of a pair gamma times the other's odds of joining.
+      The difference could be chance even with no hidden bias.
+      A gamma of 13.00 could account for all of it.
+
+    """
+
+  withheld = "\nThe effect estimate is withheld\n  There are too few pairs: 6, and 7 are needed.\n"
+  with_tool(() => {
+    write_file("club.csv", six_twins)
+    write_file("old.csv", earlier_pairs)
+    write_file("empty.csv", "")
+    expect run_command("club.csv -n prior --min-pairs 6 --pairs old.csv")
+      == CommandResult { stdout: title_for(6) + matched + shown }
+    expect run_command("club.csv -n prior --min-pairs 7 --pairs empty.csv")
+      == CommandResult { exit_code: 1, stdout: title_for(7) + matched + withheld }
+
+    for name in ["old.csv", "empty.csv"] {
+      pairs_file = read_file(name) else panic("the file was written")
+      listed = Printed { exit_code: 0, report: "", pairs_file }.listed()
+      expect listed.map(row => row.participant + row.partner)
+        == ["p1n1", "p2n2", "p3n3", "p4n4", "p5n5", "p6n6"]
+    }
+  })
+}
+
 test "a pairs file that can't be written is an error" with scenarios {
   with_tool(() => {
     run = run_command("tiny.csv -n prior --pairs missing/pairs.csv")

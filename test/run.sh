@@ -30,6 +30,11 @@ cmp tiny.csv original.csv
 expect_exit 1 "$PROGRAM" - -n prior --pairs pairs.csv < tiny.csv
 expect_text pairs.csv 'Oak,a,0.5000,b,0.5000,paired'
 
+# expect_exit sends the report to the file out.
+expect_exit 2 "$PROGRAM" tiny.csv -n prior --pairs out
+expect_text err --pairs
+cmp out /dev/null
+
 expect_exit 2 "$PROGRAM" missing -n prior
 expect_text err 'no such file or folder'
 
