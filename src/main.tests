@@ -1,7 +1,9 @@
 // These tests run the real main on a simulated machine.
 import random
 import tasks
-import server/scenarios { CommandResult, check_all_or_nothing, read_file, run_command, write_file }
+import server/scenarios {
+  CommandResult, check_all_or_nothing, read_file, read_file_bytes, run_command, write_file,
+}
 import ./drawn { Drawn, Pupil }
 import ./made_up { Row }
 import ./plain { Ending }
@@ -197,6 +199,33 @@ test "--pairs replaces an earlier list of pairs, or an empty file" with scenario
         == ["p1n1", "p2n2", "p3n3", "p4n4", "p5n5", "p6n6"]
     }
   })
+}
+
+// Runs the command with --pairs naming a file that has these bytes.
+fn expect_only_pairs_are_replaced(contents: [u8]) {
+  write_file("there", contents)
+  run = run_command("tiny.csv -n prior --pairs there")
+  if contents.is_empty() or contents.cut('\n').0 == pairs_header.bytes {
+    expect run == run_command("tiny.csv -n prior --pairs new.csv") and run.exit_code == 1
+    expect read_file("there") == read_file("new.csv")
+  } else {
+    expect run.exit_code == 2 and run.stdout == "" and run.stderr.contains("--pairs")
+    expect read_file_bytes("there") == contents
+  }
+}
+
+test "whatever a file holds, it's replaced only if it's empty or a list of pairs" (
+  kept: u8,
+  rest: List<u8>,
+) with scenarios {
+  start = earlier_pairs.bytes[..Int(kept) % earlier_pairs.size]
+  with_tool(() => expect_only_pairs_are_replaced(concat([start, rest])))
+}
+
+test "only the exact header, as the whole first line, marks a list of pairs" with scenarios {
+  before = each("", "\n", " ", "\u{feff}", "id,")
+  after = each("", "\n", "\nnotes", "\r\n", " \n", ",outcome\n")
+  with_tool(() => expect_only_pairs_are_replaced(before + pairs_header + after))
 }
 
 test "a pairs file that can't be written is an error" with scenarios {
