@@ -17,9 +17,6 @@ The spec is a brief, so these were decided here. The owner may want them otherwi
   warns that it's rough, but may still say that it's beyond chance. The alternative is an exact test.
 - **Are six places enough?** A background whose values are all under 0.0000005 is read as 0, and so
   looks balanced. The alternative is to refuse such a column.
-- **May `--pairs` replace any file?** It does, unless it can tell that the file is the input. It
-  can't in `cat a.csv | pairup - --pairs a.csv`, and `--pairs a > a` loses the report. The
-  alternative is to replace only an earlier pairs file.
 
 ## Rules that must always hold
 1. No child appears in two pairs.
@@ -32,6 +29,7 @@ The spec is a brief, so these were decided here. The owner may want them otherwi
 7. A difference is never shown without how much hidden bias could explain it away.
 8. Nobody with a blank background number is in a pair, and every such participant is counted as
    unmatched.
+9. `--pairs` never destroys anything but an earlier list of pairs.
 
 ## Other rules
 - Spaces around a cell are dropped. Apart from `joined`, case matters, so "Oak" and "oak" are two
@@ -51,5 +49,13 @@ The spec is a brief, so these were decided here. The owner may want them otherwi
 - The regression pulls its weights slightly toward 0, so that it always has an answer. The school
   isn't in it.
 - Gammas are rounded down. Averages and differences have two places, or more if they're small.
-- `--pairs` is written even if the estimate is withheld, and then has the last round's pairs. It's
-  refused if it names the input. A cell that a spreadsheet would run as a formula gets a `'`.
+- `--pairs` is written even if the estimate is withheld, and then has the last round's pairs. A cell
+  that a spreadsheet would run as a formula gets a `'`.
+- A file counts as a list of pairs by its first line alone, whatever follows. That has to be exactly
+  the header, so a list that was saved again with CR LF or a byte-order mark isn't replaced. Nor is
+  one that can't be read.
+- `--pairs` is checked after the analysis, just before it's written. A refusal exits with 2, names
+  `--pairs` on standard error, prints no report and changes no file.
+- `/dev/stdout` and `/dev/stderr` are written as streams even if they go to a file. So are their
+  names in `/dev/fd` and `/proc/self/fd`, and a link straight to one of those. Any other name for the
+  report's file is refused.

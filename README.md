@@ -51,8 +51,11 @@ bias.
 | `--min-pairs N` | The fewest pairs to draw a conclusion from: at least 6, and 30 by default |
 | `--pairs FILE` | Writes each participant, with their match or why they have none. It has no outcomes |
 
-It exits with 0 if the estimate is shown, 1 if it's withheld, 2 for a bad option or input, and 3 if
-output couldn't be written.
+`--pairs` replaces a file only if it's empty or begins with the header of a list of pairs, and never
+the input or the file that the report is going to. It can also name a pipe, a device or `/dev/stdout`.
+
+The command exits with 0 if the estimate is shown, 1 if it's withheld, 2 for a bad option or input,
+and 3 if output couldn't be written.
 
 ## Method
 1. **Likelihood.** A logistic regression on the backgrounds gives each child's log odds of joining.
@@ -108,7 +111,9 @@ NOTES.md.
   every such participant is listed as unmatched.
 
 The command is proved to pass that same analysis and roster to the code that writes the report and
-the pairs file. The proofs assume the claims of Stet's own libraries.
+the pairs file. It's also proved to change no file but by writing the pairs, to write them only to a
+path that has passed the check on `--pairs`, and to print no report if that check fails (9). Which
+files the check refuses is only tested. The proofs assume the claims of Stet's own libraries.
 
 ## What's only tested
 Many of these tests draw small studies, with up to four background columns, blank cells and blank
@@ -122,5 +127,6 @@ outcomes, and compare the command's output with a plain reading that shares none
 - That scores which are blank at random don't give an effect to a club that does nothing.
 - The interval, gammas and plain comparison, against their definitions and studies with a known
   effect. The warning that they're rough, against an exact test on yes-or-no outcomes.
+- What `--pairs` may replace, with drawn contents, and with real links, pipes and redirections.
 - The exit code, and the text of the report and the pairs file. That includes the reason for
   withholding, each unmatched participant's reason, and that the two agree on the count for each.

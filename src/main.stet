@@ -1,6 +1,7 @@
 // The command: reads its options and the file, and prints the report.
 import cli
 import csv
+import file_details
 import io
 import ./analysis { Analysis }
 import ./balance { GapLimit }
@@ -59,21 +60,34 @@ claim before io.write_stdout(printed) {
   last report.of_analysis returned text and printed == text.bytes
 }
 
+// No file is changed unless it has passed the check, and no report is printed after a refusal.
+claim never uses files except [files.read, io.save_or_print]
+
+claim before io.save_or_print(out, _) {
+  last check_replaceable(checked) returned _ and identical(out, some(checked))
+}
+
+claim before io.write_stdout(_) { check_replaceable never failed }
+
 const exit_withheld: u8 = 1
 const exit_bad_input: u8 = 2
 const exit_output_lost: u8 = 3
 
-type OverwritesInput {}
+// What would be lost if the pairs were written.
+table Overwrite | message: LogLine {
+  input         | "--pairs would overwrite the input"
+  report        | "--pairs names the file that the report is going to"
+  other_file    | "--pairs would overwrite a file that isn't a list of pairs"
+  unread_file   | "--pairs would overwrite a file that can't be read"
+}
 
-OverwritesInput is Shown {
-  fn text(self) -> LogLine { "--pairs would overwrite the input" }
+Overwrite is Shown {
+  fn text(self) -> LogLine { @message }
 }
 
 fn read_input(options: Options) -> List<u8> {
   if options.file.path() is some(path) {
-    if options.pairs is some(pairs) and io.is_same_file(path, pairs.path()) {
-      fail OverwritesInput {}
-    }
+    if options.pairs is some(pairs) and io.is_same_file(path, pairs.path()) { fail Overwrite.input }
 
     return io.reader(path).read_all()
   }
@@ -83,7 +97,7 @@ fn read_input(options: Options) -> List<u8> {
   if options.pairs is some(pairs)
       and io.stat(pairs.path()) is some(stat)
       and stat.is_same_file(file.stat()) {
-    fail OverwritesInput {}
+    fail Overwrite.input
   }
 
   file.read_all()
@@ -103,9 +117,46 @@ fn read_study(options: Options) -> Study {
   study.parse(text, columns) catch csv.ParseError(e) { fail Problem.bad_row(e.line, e.kind) }
 }
 
+const stream_names: List<Text> = [
+  "/dev/stdout",
+  "/dev/stderr",
+  "/dev/fd/1",
+  "/dev/fd/2",
+  "/proc/self/fd/1",
+  "/proc/self/fd/2",
+]
+
+// A stream that's redirected to a file looks just like that file, so only its name can tell.
+fn names_a_stream(path: Path) -> Bool {
+  if stream_names.has(path.display()) { return true }
+  target = file_details.link_target(path) catch _ { return false }
+  stream_names.has(target.utf8_lossy())
+}
+
+// Fails if writing to `path` would lose anything but an earlier list of pairs.
+fn check_replaceable(path: Path) {
+  stat = io.stat(path) else return
+  if stat.kind is not :file or names_a_stream(path) { return }
+  if io.is_same_file(path, "/dev/stdout") { fail Overwrite.report }
+  if stat.size == 0 { return }
+
+  first_line = pair_list.first_line()
+  start = io.open(path).read_exact(0, min(stat.size, first_line.size)) catch _ {
+    fail Overwrite.unread_file
+  }
+
+  if start != first_line.bytes and start != first_line.trim_end().bytes {
+    fail Overwrite.other_file
+  }
+}
+
 fn write_results(options: Options, roster: Roster, analyzed: Analysis, standard: Standard) {
   if options.pairs is some(file) {
-    io.save_or_print(file.path(), add => add(pair_list.csv_of(roster.children, analyzed.matching)))
+    list = pair_list.csv_of(roster.children, analyzed.matching)
+
+    // This is left until now, since the pipeline that gave the input may have filled the file.
+    check_replaceable(file.path())
+    io.save_or_print(file.path(), add => add(list))
   }
 
   io.write_stdout(report.of_analysis(roster, analyzed, standard))
@@ -119,7 +170,10 @@ fn main() -> u8 {
   analyzed = analysis.analyze(input, standard)
 
   write_results(options, input.roster, analyzed, standard) catch e {
-    return io.report(exit_output_lost, "pairup: output was lost: {e}")
+    return match e {
+      Overwrite(refusal) => io.report(exit_bad_input, "pairup: {refusal}")
+      io.Error(error) => io.report(exit_output_lost, "pairup: output was lost: {error}")
+    }
   }
 
   if analyzed.finding is :shown(_) { 0 } else { exit_withheld }

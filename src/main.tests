@@ -237,7 +237,7 @@ test "a pairs file that can't be written is an error" with scenarios {
 
 test "whatever fails, the pairs file is the old one or the new one" with scenarios {
   with_tool(() => {
-    write_file("pairs.csv", "old")
+    write_file("pairs.csv", earlier_pairs)
     write_file("study.csv", made_up.csv_of(made_up.rows(1, 200, effect: 4.0)))
     check_all_or_nothing("study.csv -n prior --min-pairs 6 --pairs pairs.csv")
   })

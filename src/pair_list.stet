@@ -13,6 +13,9 @@ const header: List<Text> = [
   "status",
 ]
 
+// How every list begins, with the line's end.
+pub fn first_line() -> Text { header.join(",") + "\n" }
+
 pub fn csv_of(children: [Child], matched: Matching) -> Text {
   var rows = List<List<Text>>()
   for pair in matched.pairs {

@@ -35,6 +35,8 @@ for name in file ./file "$PWD/file" hard_link link link_to_link; do
     wrong "$name has other data"
 done
 
+# Replacing a file that has another name would print a notice.
+rm hard_link
 for name in link_to_link file; do
   cat empty > file
   run "$name" > out 2> err
