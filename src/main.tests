@@ -353,6 +353,86 @@ test "a blank number is the first reason to be unmatched, and a blank category i
   })
 }
 
+test "a background that's too small to read isn't called balanced" with scenarios {
+  rows = """
+    id,school,joined,dose,outcome
+    p1,Oak,yes,0.0000004,71
+    n1,Oak,no,0.0000001,62
+    p2,Oak,yes,0.0000004,72
+    n2,Oak,no,0.0000001,64
+    p3,Oak,yes,0.0000004,73
+    n3,Oak,no,0.0000001,66
+    p4,Oak,yes,0.0000004,74
+    n4,Oak,no,0.0000001,68
+    p5,Oak,yes,0.0000004,75
+    n5,Oak,no,0.0000001,70
+    p6,Oak,yes,0.0000004,76
+    n6,Oak,no,0.0000001,72
+
+    """
+
+  with_tool(() => {
+    write_file("club.csv", rows)
+    run = run_command("club.csv -n dose --min-pairs 6")
+    expect run.exit_code == 2 and run.stdout == ""
+    expect run.stderr.contains("dose") and run.stderr.contains("rescale")
+  })
+}
+
+test "a column of zeros is accepted, and so is a tiny value among ordinary ones" with scenarios {
+  rows = """
+    id,school,joined,z,moves,outcome
+    p1,Oak,yes,-1,0,46
+    n1,Oak,no,-1,0.0,44
+    p2,Oak,yes,-0.5,0,52
+    n2,Oak,no,-0.5,0.0,49
+    p3,Oak,yes,1.2e-17,0,54
+    n3,Oak,no,1.2e-17,0.0,53
+    p4,Oak,yes,0.5,0,62
+    n4,Oak,no,0.5,0.0,58
+    p5,Oak,yes,1,0,61
+    n5,Oak,no,1,0.0,62
+    p6,Oak,yes,1.5,0,70
+    n6,Oak,no,1.5,0.0,67
+    n7,Oak,no,3,0,82
+
+    """
+
+  stdout = """
+    Tightening, until no gap is over 0.10 standard deviations (SD), with at least 6 pairs
+      round  pairs  out of balance  widest gap
+          1      6               0
+
+    Participants: 6 of 13 children
+      6  paired
+      0  unmatched
+
+    Backgrounds
+                all     all     gap  paired  paired    gap
+             joined  others   in SD  joined  others  in SD
+      z        0.25    0.64  -0.368    0.25    0.25  0.000  balanced
+      moves    0.00    0.00   0.000    0.00    0.00  0.000  balanced
+
+    Outcome
+      Participants average 57.50, and their matches 55.50.
+      Difference: +2.00 (95% interval -0.18 to +4.18)
+      This speaks for 6 of the 6 participants.
+      With fewer than 30 pairs whose outcomes differ, the interval and the hidden bias are only rough.
+      A plain comparison of all the children would have said -1.79.
+
+    Hidden bias
+      Something unmeasured may give one child of a pair gamma times the other's odds of joining.
+      The difference could be chance even with no hidden bias.
+      A gamma of 13.00 could account for all of it.
+
+    """
+
+  with_tool(() => {
+    write_file("club.csv", rows)
+    expect run_command("club.csv -n z -n moves --min-pairs 6") == CommandResult { stdout }
+  })
+}
+
 fn run_on(sample: Drawn) -> Printed {
   run = run_command("- {sample.options()} --pairs pairs.csv", input: sample.file())
   expect run.stderr == ""
