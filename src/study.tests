@@ -71,3 +71,27 @@ test "every row becomes one child, with that row's cells and outcome" (seed: u32
     expect outcomes.get(pupil.id).map(each => F64(each)) == pupil.outcome
   }
 }
+
+// Cells that are blank or 0, that aren't 0 but round to it, and that survive rounding.
+const empty_cells: List<Text> = ["", "0", "-0.000", "0e12", "0.0E-7"]
+const tiny_cells: List<Text> = ["0.0000004", "-0.0000005", "1.2e-17", "9E-300", "1e-400"]
+const ordinary_cells: List<Text> = ["0.00000051", "-1e-6", "20"]
+
+test "a number column is refused just when rounding leaves nothing of its values" {
+  all = empty_cells + tiny_cells + ordinary_cells
+  numbers: List<Text> = each(["dose", "prior"], ["prior", "dose"])
+  prior = each("0", "7")
+  for cells in all.flat_map(a => all.flat_map(b => all.map(c => [a, b, c]))) {
+    var text: Text = "id,school,joined,prior,dose,lunch,outcome\n"
+    for id, cell in cells { text += "{id},Oak,{id % 2},{prior},{cell},1e-9,1e-9\n" }
+    is_lost =
+      cells.any(cell => tiny_cells.has(cell)) and not cells.any(cell => ordinary_cells.has(cell))
+
+    _ = parse(text, Columns { ..columns, numbers }) catch e {
+      expect is_lost and "{e}".contains("column dose") and "{e}".contains("rescale")
+      continue
+    }
+
+    expect not is_lost
+  }
+}
