@@ -15,8 +15,6 @@ The spec is a brief, so these were decided here. The owner may want them otherwi
   are left have to be enough, and balanced, too.
 - **Is an approximate test enough?** If fewer than 30 pairs have outcomes that differ, the report
   warns that it's rough, but may still say that it's beyond chance. The alternative is an exact test.
-- **Are six places enough?** A background whose values are all under 0.0000005 is read as 0, and so
-  looks balanced. The alternative is to refuse such a column.
 
 ## Rules that must always hold
 1. No child appears in two pairs.
@@ -35,6 +33,9 @@ The spec is a brief, so these were decided here. The owner may want them otherwi
 - Spaces around a cell are dropped. Apart from `joined`, case matters, so "Oak" and "oak" are two
   schools. So does how an accent is encoded, and the ids 007 and 7 are two children.
 - A number is from -1,000,000,000 to 1,000,000,000, and is rounded to six places. `NA` isn't a blank.
+- A `--number` column is refused, with exit code 2, if it has a cell that isn't 0 and all its numbers
+  round to 0. The message names it and says to rescale it. A column of true zeros, a tiny value among
+  ordinary ones and tiny outcomes are accepted.
 - One bad cell, blank id or school, or repeated id refuses the whole file, and no row is skipped.
 - A column can have only one use, and columns that aren't named are ignored.
 - A participant with a blank background number has the status `blank_number`. That reason wins over

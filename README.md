@@ -41,6 +41,9 @@ Name at least one background column, and only ones that were measured before the
 missing number blank. A code such as 999 is read as a number and spoils the matching, which the
 report may then mark with `RANKS DIFFER`.
 
+Numbers are read to six decimal places. A `--number` column is refused if it isn't all 0 but all
+rounds to 0, so rescale a column that small.
+
 A child with a blank in any `--number` column is never paired, so a number column with many blanks
 costs pairs. A blank `--category` cell is a category of its own, and what it hides is still hidden
 bias.
@@ -120,7 +123,7 @@ Many of these tests draw small studies, with up to four background columns, blan
 outcomes, and compare the command's output with a plain reading that shares none of its code.
 - That a run finishes, without a panic, and that large studies of several shapes are quick.
 - Reading the options and the file: that every row becomes one child with that row's cells, and that
-  the order of the rows makes no difference.
+  the order of the rows makes no difference. Refusing a number column that's too small to read.
 - The likelihoods, against known odds and the equations of the best fit.
 - That the closest pairs are made first and none is missed, against a plain search.
 - That whatever stray values there are, neither group behind an estimate tends to start higher.

@@ -25,3 +25,9 @@ expect parse("1.5e3") == 1500
 expect parse("0.3333333333333333") == 0.333333
 expect parse("999999999.999999") == 999_999_999.999999
 expect parse(each("", "NA", "nan", "inf", "1,5", "1000000000.000001", "-1e10", "1e400")) is none
+
+// Whether a number, as it's written, is anything but 0. This goes by its digits, since 1e-400 is 0
+// even as a float.
+pub fn is_nonzero(text: Str) -> Bool {
+  text.bytes.first_where(byte => byte is '1'..='9' | 'e' | 'E') is some('1'..='9')
+}

@@ -26,6 +26,7 @@ pub type Problem =
   | no_such_column(name: Text)
   | column_used_twice(name: Text)
   | bad_cell(line: Int, column: Text, flaw: Flaw)
+  | column_too_small(name: Text)
 
 pub table Flaw  | message: LogLine {
   blank         | "it can't be blank"
@@ -42,6 +43,8 @@ Problem is Shown {
       :no_such_column(name) => "there's no column named {name}"
       :column_used_twice(name) => "column {name} is used for two things"
       :bad_cell(line, column, flaw) => "line {line}, column {column}: {flaw.message}"
+      :column_too_small(name) =>
+        "every number in column {name} rounds to 0 at six places, so rescale it"
     }
   }
 }
@@ -182,6 +185,7 @@ pub fn parse(text: Str, columns: Columns) -> Study {
   layout = Layout(reader.names, columns)
 
   var children = List<Child>(), ids = Set<Text>(), outcomes = Map<Text, Number>()
+  var has_nonzero = layout.numbers.map(_ => false)
   while reader.next() {
     invariant children.all_distinct(child => child.id)
     invariant every child in children { ids.has(child.id) }
@@ -195,6 +199,17 @@ pub fn parse(text: Str, columns: Columns) -> Study {
       children.push(child)
     } catch BadCell(bad) {
       fail Problem.bad_cell(reader.line, reader.names[bad.position], bad.flaw)
+    }
+
+    for column, position in layout.numbers {
+      has_nonzero[column] = has_nonzero[column] or number.is_nonzero(row[position])
+    }
+  }
+
+  // A column that's lost in rounding would look balanced, however the groups differ.
+  for column, name in columns.numbers {
+    if has_nonzero[column] and children.all(child => (child.numbers[column] else 0) == 0) {
+      fail Problem.column_too_small(name)
     }
   }
 
