@@ -1,20 +1,7 @@
 # Notes
 
 ## Open questions about the spec
-The spec is a brief, so these were decided here. The owner may want them otherwise.
-
-- **What is "balanced"?** For every background measure, the paired groups' averages are at most 0.1
-  standard deviations apart, and neither group's variance in a number is over twice the other's.
-  The standard deviation is the paired children's own, so that a stray value in an unpaired child
-  can't hide a gap. A number's ranks have to meet the same standard, so that stray values in paired
-  children can't either.
-- **How few pairs are "too few"?** Fewer than 30, unless the user chooses another number. No share
-  of the participants has to be paired, so the report says how many the estimate speaks for.
-- **What if an outcome is blank?** Leaving that child out beforehand would let outcomes choose the
-  pairs. So the child is paired as usual, the pair is left out of the estimate, and the pairs that
-  are left have to be enough, and balanced, too.
-- **Is an approximate test enough?** If fewer than 30 pairs have outcomes that differ, the report
-  warns that it's rough, but may still say that it's beyond chance. The alternative is an exact test.
+None.
 
 ## Rules that must always hold
 1. No child appears in two pairs.
@@ -30,6 +17,17 @@ The spec is a brief, so these were decided here. The owner may want them otherwi
 9. `--pairs` never destroys anything but an earlier list of pairs.
 
 ## Other rules
+- "Balanced" means that for every background measure, the paired groups' averages are at most 0.1
+  standard deviations apart by default, and neither group's variance in a number is over twice the
+  other's. The standard deviation is the paired children's own, so that a stray value in an unpaired
+  child can't hide a gap. A number's ranks have to meet the same standard, so that stray values in
+  paired children can't either.
+- "Too few" is under 30 pairs, unless the user chooses another number. No share of the participants
+  has to be paired, so the report says how many the estimate speaks for.
+- A child with a blank outcome is paired as usual, or outcomes would choose the pairs. The pair is
+  then left out of the estimate, and the pairs that are left have to be enough, and balanced, too.
+- The test is approximate. If fewer than 30 pairs have outcomes that differ, the report warns that
+  it's rough, but may still say that it's beyond chance.
 - Spaces around a cell are dropped. Apart from `joined`, case matters, so "Oak" and "oak" are two
   schools. So does how an accent is encoded, and the ids 007 and 7 are two children.
 - A number is from -1,000,000,000 to 1,000,000,000, and is rounded to six places. `NA` isn't a blank.
