@@ -114,9 +114,10 @@ NOTES.md.
   every such participant is listed as unmatched.
 
 The command is proved to pass that same analysis and roster to the code that writes the report and
-the pairs file. It's also proved to change no file but by writing the pairs, to write them only to a
-path that has passed the check on `--pairs`, and to print no report if that check fails (9). Which
-files the check refuses is only tested. The proofs assume the claims of Stet's own libraries.
+the pairs file. It's also proved to write only to a path that has passed the check on `--pairs`, and
+to print no report if that check fails (9). Which files the check refuses is only tested, and it
+can't see a change that another program makes in the instant before the write. The proofs assume the
+claims of Stet's own libraries.
 
 ## What's only tested
 Many of these tests draw small studies, with up to four background columns, blank cells and blank
