@@ -15,6 +15,10 @@ None.
 8. Nobody with a blank background number is in a pair, and every such participant is counted as
    unmatched.
 9. `--pairs` never destroys anything but an earlier list of pairs.
+10. No outcome's value decides which pairs the estimate uses, and not even a blank outcome changes
+    the pairs file.
+11. An estimate uses only pairs listed as `paired`, and those that it uses are enough, and balanced
+    among themselves.
 
 ## Other rules
 - "Balanced" means that for every background measure, the paired groups' averages are at most 0.1
@@ -26,6 +30,13 @@ None.
   has to be paired, so the report says how many the estimate speaks for.
 - A child with a blank outcome is paired as usual, or outcomes would choose the pairs. The pair is
   then left out of the estimate, and the pairs that are left have to be enough, and balanced, too.
+  With `--aim` they're tightened again, which only chooses pairs for the estimate.
+- With `--aim`, each round drops a hundredth of the first round's pairs: those that lean most on the
+  first failed test of the unbalanced measure with the widest gap. Gaps and leans are compared
+  exactly. Equal gaps go to the first measure in Backgrounds, and equal leans to the farthest pair.
+- The "widest gap" in a table of rounds is of all the measures, so it needn't be the one aimed at.
+- The second table of rounds, and the wording about restoring balance, appear only if tightening
+  again drops a pair. It drops none unless more than `--min-pairs` pairs have both outcomes.
 - The test is approximate. If fewer than 30 pairs have outcomes that differ, the report warns that
   it's rough, but may still say that it's beyond chance.
 - Spaces around a cell are dropped. Apart from `joined`, case matters, so "Oak" and "oak" are two
