@@ -277,6 +277,61 @@ fn compare_numbers(a: [Number], b: [Number], limit: GapLimit) -> Comparison {
   Comparison { ..comparison, verdict: :ranks_differ }
 }
 
+// How far apart two groups' averages are in standard deviations, as an exact ratio. Floats would
+// tell equal gaps apart, such as those of one score in two units.
+pub type Gap { squared: Integer, variances: Integer }
+
+pub fn gap_on(measure: Measure, first: Group, second: Group) -> Gap {
+  scaled = Scaled(first.sums_on(measure), second.sums_on(measure))
+  Gap {
+    squared: scaled.gap.mul(scaled.gap),
+    variances: scaled.first_variance.add(scaled.second_variance),
+  }
+}
+
+// A gap between groups that don't vary is wider than any but another such.
+pub fn Gap.is_wider_than(self, other: Gap) -> Bool {
+  @squared.mul(other.variances).compare(other.squared.mul(@variances)) > 0
+}
+
+fn Group.sums_on(self, measure: Measure) -> Sums {
+  if measure is :category(column, value) { return @sums_in(column, value) }
+  Sums(values_of(measure, @children, @members))
+}
+
+pub type Test = averages | spreads
+
+// A test that two groups fail, with the values or the ranks that it compared. `higher` is of the
+// group whose average or spread is the greater.
+pub data Failure { test: Test, higher: List<Number>, lower: List<Number> }
+
+// The tests are in this order: averages, spreads, the ranks' averages and the ranks' spreads.
+pub fn first_failure(measure: Measure, first: Group, second: Group, limit: GapLimit) -> Failure? {
+  a = values_of(measure, first.children, first.members)
+  b = values_of(measure, second.children, second.members)
+  if measure is not :number(_) { return failure_of(a, b, limit, compares_spreads: false) }
+  if failure_of(a, b, limit, compares_spreads: true) is some(failure) { return failure }
+  (first_ranks, second_ranks) = ranks.of_groups(a, b)
+  failure_of(first_ranks, second_ranks, limit, compares_spreads: true)
+}
+
+fn failure_of(a: [Number], b: [Number], limit: GapLimit, compares_spreads: Bool) -> Failure? {
+  scaled = Scaled(Sums(a), Sums(b))
+  (test, sign) = if scaled.averages_differ(limit) {
+    (Test.averages, scaled.gap.sign())
+  } else if compares_spreads and scaled.spreads_differ() {
+    (Test.spreads, scaled.first_variance.compare(scaled.second_variance))
+  } else {
+    return none
+  }
+
+  if sign > 0 {
+    Failure { test, higher: a, lower: b }
+  } else {
+    Failure { test, higher: b, lower: a }
+  }
+}
+
 spec fn is_yes_or_no(group: [Number]) -> Bool {
   every value in group { value.units == 0 or value.units == 1_000_000 }
 }

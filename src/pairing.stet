@@ -71,7 +71,7 @@ fn Candidates.pair(self, child: Size, other: Size) -> Pair? {
 fn score_distance(gap: F64) -> F64 { (gap / caliper) * (gap / caliper) }
 
 // No two pairs tie in this order, which `closest_first` needs in order to end.
-fn Pair.comes_before(self, other: Pair) -> Bool {
+pub fn Pair.comes_before(self, other: Pair) -> Bool {
   if @distance != other.distance { return @distance < other.distance }
   (@participant, @nonparticipant) < (other.participant, other.nonparticipant)
 }
