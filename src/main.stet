@@ -24,6 +24,7 @@ data Options {
   id: Text = "id",            // the column that tells children apart
   max_gap: GapLimit = 0.1,    // how many standard deviations balanced averages may differ by
   min_pairs: MinPairs = 30,   // the fewest pairs to draw a conclusion from
+  aim: Bool,                  // tighten by dropping the pairs that cause the imbalance
   pairs: cli.File?,           // write every participant and their match to this CSV file
 } where numbers.size + categories.size > 0, "name a background column, with --number or --category"
 
@@ -166,7 +167,12 @@ fn main() -> u8 {
   options = cli.read<Options>("pairup") catch e { return cli.report(e) }
   input = read_study(options) catch e { return io.report(exit_bad_input, "pairup: {e}") }
 
-  standard = Standard { max_gap: options.max_gap, min_pairs: options.min_pairs }
+  standard = Standard {
+    max_gap: options.max_gap,
+    min_pairs: options.min_pairs,
+    is_aimed: options.aim,
+  }
+
   analyzed = analysis.analyze(input, standard)
 
   write_results(options, input.roster, analyzed, standard) catch e {

@@ -662,3 +662,48 @@ test "a difference always comes with its own hidden bias" (seed: u32) with scena
     expect_hidden_bias(plain.differences(plain.couples_in(sample, output)), lines[1], lines[2])
   })
 }
+
+// Studies, and the reports that the owner expects of them.
+const cases = embed "../test/cases/"
+
+fn case_file(name: Str) -> Text {
+  (_, contents) = cases.first_where(each => each.0 == name) else panic("the case has that file")
+  contents.utf8_lossy()
+}
+
+fn expect_report(input: Str, options: Str, report_name: Str, exit_code: Int) {
+  expect run_command("- {options}", input: input)
+    == CommandResult { exit_code, stdout: case_file(report_name) }
+}
+
+const small_options = "-n prior -c lunch --min-pairs 6"
+
+fn dropped_in(pairs_name: Str) -> List<Text> {
+  pairs_file = read_file(pairs_name) else panic("the file was written")
+  listed = Printed { exit_code: 0, report: "", pairs_file }.listed()
+  listed.filter(row => row.status == "dropped").map(row => row.participant)
+}
+
+test "--aim rescues a study that dropping the farthest pairs loses" with scenarios {
+  with_tool(() => {
+    small = case_file("small.csv")
+    expect_report(small, small_options, "small_unaimed.txt", 1)
+    expect_report(small, "{small_options} --aim --pairs pairs.csv", "small.txt", 0)
+    expect dropped_in("pairs.csv") == ["p1", "p10"]
+  })
+}
+
+test "--aim goes for spreads and ranks, and for the first of equal gaps" with scenarios {
+  lenient = "--min-pairs 6 --max-gap 0.25 --aim"
+  with_tool(() => {
+    expect_report(case_file("skewed.csv"), "-n prior -c lunch {lenient}", "skewed.txt", 0)
+    expect_report(case_file("spread.csv"), "-n prior -c lunch {lenient}", "spread.txt", 0)
+    expect_report(case_file("tied.csv"), "-n prior -c sex -c lunch {lenient}", "tied.txt", 0)
+  })
+}
+
+test "--aim drops two of 103 pairs at a time, but leaves --min-pairs" with scenarios {
+  with_tool(() => {
+    expect_report(case_file("many.csv"), "-n prior --min-pairs 96 --max-gap 0 --aim", "many.txt", 1)
+  })
+}

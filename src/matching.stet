@@ -1,5 +1,6 @@
 // Pairs the children, and tightens the matching until it's balanced or too few pairs remain. It's
 // given only the roster, so it can't see an outcome.
+import ./aim
 import ./balance { Comparison, GapLimit, Group }
 import ./likelihood
 import ./measure { Measure }
@@ -11,20 +12,32 @@ import ./unmatched { Unmatched }
 // With fewer than 6 pairs, no result could be told from chance at the 5% level.
 pub type MinPairs = Int where it >= 6, "must be at least 6"
 
-// What the pairs have to meet before an effect is shown.
-pub data Standard { max_gap: GapLimit, min_pairs: MinPairs }
+// What the pairs have to meet before an effect is shown, and how they're tightened to meet it.
+pub data Standard { max_gap: GapLimit, min_pairs: MinPairs, is_aimed: Bool = false }
 
 // Some pairs' balance, with a comparison for each measure.
 pub data Check { pair_count: Size, comparisons: List<Comparison> }
 
 pub fn Check.passes(self) -> Bool { @comparisons.all(each => each.verdict is :balanced) }
 
+pub fn Check.unbalanced(self, measures: [Measure]) -> List<Measure> {
+  var failing = List<Measure>()
+  for at, comparison in @comparisons {
+    if comparison.verdict is not :balanced { failing.push(measures[at]) }
+  }
+
+  failing
+}
+
+// The last round is of `pairs`. Each earlier round also had some of the first in `dropped`.
+pub data Tightening { rounds: List<Check>, pairs: List<Pair>, dropped: List<Pair> }
+
 pub data Matching {
   measures: List<Measure>,
   log_odds: List<F64>,       // Each child's log odds of joining.
   before: List<Comparison>,  // All the participants beside all the others, on each measure.
   rounds: List<Check>,       // The last round is of `pairs`.
-  pairs: List<Pair>,         // Closest first.
+  pairs: List<Pair>,         // Closest first, unless the tightening was aimed.
   dropped: List<Pair>,       // The rest of the first round's pairs, which tightening gave up.
   unmatched: List<Unmatched>,
 }
@@ -63,7 +76,7 @@ pub fn check(pairs: [Pair], children: [Child], measures: [Measure], limit: GapLi
   Check { pair_count: pairs.size, comparisons }
 }
 
-// Whether a round is a true check of the closest pairs, and has as many as the standard asks for.
+// Whether a round is a true check of the first pairs, and has as many as the standard asks for.
 spec fn is_round_of(
   round: Check,
   pairs: [Pair],
@@ -87,7 +100,7 @@ spec fn are_rounds_of(
     and rounds[0].pair_count == pairs.size
     and (every round in rounds { is_round_of(round, pairs, children, measures, standard) })
     and stops_in_time(rounds, standard)
-    and drops_a_twentieth(rounds, pairs.size, standard)
+    and drops_a_step(rounds, pairs.size, standard)
 }
 
 // It stops at the first round that's balanced or has no pair to spare.
@@ -97,10 +110,10 @@ spec fn stops_in_time(rounds: [Check], standard: Standard) -> Bool {
   }
 }
 
-spec fn drops_a_twentieth(rounds: [Check], first_count: Int, standard: Standard) -> Bool {
+spec fn drops_a_step(rounds: [Check], first_count: Int, standard: Standard) -> Bool {
+  step = if standard.is_aimed { (first_count + 99) / 100 } else { (first_count + 19) / 20 }
   every at in 1..rounds.size {
-    rounds[at].pair_count
-      == max(rounds[at - 1].pair_count - (first_count + 19) / 20, standard.min_pairs)
+    rounds[at].pair_count == max(rounds[at - 1].pair_count - step, standard.min_pairs)
   }
 }
 
@@ -117,17 +130,17 @@ pub spec fn is_tightened(matched: Matching, children: [Child], standard: Standar
 
 // Each round drops the farthest pairs, a twentieth of the first round's, so there are at most 21.
 // Since the closest pairs are made first, that's the same as matching again with a tighter limit on
-// the distance.
+// the distance. An aimed round drops a hundredth, and takes those that lean most.
 fn tighten(
-  pairs: [Pair],
+  first: [Pair],
   children: [Child],
   measures: [Measure],
   standard: Standard,
-) -> List<Check> {
-  claim are_rounds_of(result, pairs, children, measures, standard)
+) -> Tightening {
+  claim are_rounds_of(result.rounds, result.pairs + result.dropped, children, measures, standard)
 
-  step = pairs.size.ceil_div(20)
-  var rounds = List<Check>(), kept = pairs.size
+  step = first.size.ceil_div(if standard.is_aimed { 100 } else { 20 })
+  var rounds = List<Check>(), pairs = copy first, kept = first.size
   loop {
     invariant kept
       == if rounds.last() is some(last) {
@@ -141,9 +154,16 @@ fn tighten(
     invariant every round in rounds { is_round_of(round, pairs, children, measures, standard) }
 
     round = check(pairs[..kept], children, measures, standard.max_gap)
-    is_last = round.passes() or kept <= standard.min_pairs
     rounds.push(round)
-    if is_last { return rounds }
+    if round.passes() or kept <= standard.min_pairs {
+      return Tightening { rounds, pairs: pairs[..kept], dropped: pairs[kept..] }
+    }
+
+    if standard.is_aimed {
+      pairs = aim.by_lean(pairs[..kept], children, round.unbalanced(measures), standard.max_gap)
+        + pairs[kept..]
+    }
+
     kept = max(kept - step, standard.min_pairs)
   }
 }
@@ -199,9 +219,7 @@ pub fn match_children(roster: Roster, standard: Standard) -> Matching {
   scores = profile.standard_scores(log_odds)
 
   loosest = pairing.closest_first(Candidates { children, scores, profiles })
-  rounds = tighten(loosest, children, measures, standard)
-  kept = rounds[rounds.size - 1].pair_count
-  prove identical(loosest[..kept] + loosest[kept..], loosest)
+  Tightening { rounds, pairs, dropped } = tighten(loosest, children, measures, standard)
 
   joined = everyone(children, joined: true)
   others = everyone(children, joined: false)
@@ -210,8 +228,8 @@ pub fn match_children(roster: Roster, standard: Standard) -> Matching {
     measures,
     log_odds,
     rounds,
-    pairs: loosest[..kept],
-    dropped: loosest[kept..],
-    unmatched: unmatched.find(children, loosest[..kept], dropped: loosest[kept..]),
+    unmatched: unmatched.find(children, pairs, dropped),
+    pairs,
+    dropped,
   }
 }

@@ -10,7 +10,7 @@ fn made_up_roster(seed: Int, count: Size) -> Roster {
 
 // Returns each round's size and verdict, for `count` pairs of which the first `exact` are exact and
 // the rest are far apart.
-fn rounds_for(count: Size, exact: Size) -> List<(Int, Bool)> {
+fn rounds_for(count: Size, exact: Size, standard: Standard = usual) -> List<(Int, Bool)> {
   children = List.filled_by(2 * count, at => {
     joined = at % 2 == 0
     category = if joined and at / 2 >= exact { "rare" } else { "common" }
@@ -23,7 +23,7 @@ fn rounds_for(count: Size, exact: Size) -> List<(Int, Bool)> {
     distance: 0.0,
   })
 
-  rounds = tighten(pairs, children, [Measure.category(0, "rare")], usual)
+  rounds = tighten(pairs, children, [Measure.category(0, "rare")], standard).rounds
   rounds.map(round => (Int(round.pair_count), round.passes()))
 }
 
@@ -39,6 +39,14 @@ test "the last try has exactly the fewest pairs allowed" {
   expect rounds_for(41, exact: 30)
     == [(41, false), (38, false), (35, false), (32, false), (30, true)]
   expect rounds_for(33, exact: 29) == [(33, false), (31, false), (30, false)]
+}
+
+test "an aimed round drops a hundredth of the first round's pairs, rounded up" {
+  aimed = Standard { ..usual, is_aimed: true }
+  expect rounds_for(100, 98, aimed) == [(100, false), (99, false), (98, true)]
+  expect rounds_for(101, 97, aimed) == [(101, false), (99, false), (97, true)]
+  expect rounds_for(101, 90, Standard { ..aimed, min_pairs: 98 })
+    == [(101, false), (99, false), (98, false)]
 }
 
 test "too few pairs aren't tightened" {

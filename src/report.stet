@@ -50,8 +50,9 @@ fn tightening(roster: Roster, matched: Matching, standard: Standard) -> Text {
     )
   }
 
+  name = if standard.is_aimed { "Aimed tightening" } else { "Tightening" }
   section(
-    "Tightening, until no gap is over {standard.max_gap} standard deviations (SD), with at least "
+    "{name}, until no gap is over {standard.max_gap} standard deviations (SD), with at least "
       + "{standard.min_pairs.with_commas()} pairs",
     rows,
     [:right, :right, :right, :right, :left],
@@ -177,12 +178,7 @@ fn withheld(reason: Str, labels: [Text] = []) -> Text {
 }
 
 fn failures(roster: Roster, matched: Matching, round: Check) -> List<Text> {
-  var labels = List<Text>()
-  for at, comparison in round.comparisons {
-    if comparison.verdict is not :balanced { labels.push(matched.measures[at].label(roster)) }
-  }
-
-  labels
+  round.unbalanced(matched.measures).map(measure => measure.label(roster))
 }
 
 fn shown(roster: Roster, matched: Matching, estimate: Estimate) -> Text {
