@@ -2,7 +2,7 @@
 import ./balance
 import ./effect { Effect, PairOutcomes }
 import ./ids
-import ./matching { Check, Matching, Standard }
+import ./matching { Check, Matching, Standard, Tightening }
 import ./measure
 import ./number { Number }
 import ./pairing { Pair }
@@ -15,14 +15,19 @@ pub type Finding =
   | out_of_balance
   | too_few_outcomes(pair_count: Size)
   | outcomes_out_of_balance(Check)  // The pairs that have both outcomes aren't balanced.
+  | still_out_of_balance(Check)     // Nor are they after some were dropped.
 
 pub data Estimate {
-  pair_count: Size,  // The pairs that have both outcomes.
+  pair_count: Size,  // The pairs that were selected.
   effect: Effect,
   plain_difference: F64,  // All the participants' average minus all the others', with no matching.
 }
 
-pub data Analysis { matching: Matching, finding: Finding }
+pub data Analysis {
+  matching: Matching,
+  selection: Tightening?,  // The pairs for the estimate, or none if the matching falls short.
+  finding: Finding,
+}
 
 pub fn analyze(input: Study, standard: Standard) -> Analysis {
   claim ids.none_is_paired_twice(result.matching, input.roster)
@@ -34,18 +39,23 @@ pub fn analyze(input: Study, standard: Standard) -> Analysis {
   claim matching.sets_blanks_aside(result.matching, input.roster.children)
   claim matching.is_tightened(result.matching, input.roster.children, standard)
   claim measure.covers(result.matching.measures, input.roster)
+  claim is_selected(
+    result.selection, result.matching, input.roster.children, input.outcomes, standard,
+  )
   claim (result.finding is :shown(_))
-    == may_be_shown(result.matching, input.roster.children, input.outcomes, standard)
+    == may_be_shown(result.selection, result.matching, input.roster.children, standard)
 
   // Every number about the effect comes from the very pairs that were found balanced.
   claim if result.finding is :shown(estimate) {
-    is_estimate_for(estimate, result.matching, input.roster.children, input.outcomes)
+    is_estimate_for(estimate, result.selection, input.roster.children, input.outcomes)
   }
 
   matched = matching.match_children(input.roster, standard)
   proof ids.follow_from_positions(matched, input.roster)
-  finding = conclude(matched, input.roster.children, input.outcomes, standard)
-  Analysis { matching: matched, finding }
+  complete = with_both_outcomes(matched.pairs, input.roster.children, input.outcomes)
+  selection = select(complete, matched, input.roster.children, standard)
+  finding = conclude(selection, matched, input.roster.children, input.outcomes, standard)
+  Analysis { matching: matched, selection, finding }
 }
 
 // Whatever the outcomes are, and whichever are blank, the matching is the same.
@@ -69,7 +79,7 @@ pub proof fn compared_shares_are_close(
 
   spec children = input.roster.children
   claim if analyze(input, standard) returns analyzed and analyzed.finding is :shown(_) {
-    pairs = complete_pairs(analyzed.matching.pairs, children, input.outcomes)
+    pairs = selected_pairs(analyzed.selection)
     joined = pairs.count(pair => balance.is_in(children, pair.participant, column, value))
     others = pairs.count(pair => balance.is_in(children, pair.nonparticipant, column, value))
     200 * (joined - others).abs() <= pairs.size * standard.max_gap.units
@@ -78,7 +88,7 @@ pub proof fn compared_shares_are_close(
   if analyze(input, standard) returns analyzed
       and analyzed.finding is :shown(_)
       and analyzed.matching.measures.has(:category(column, value)) {
-    spec pairs = complete_pairs(analyzed.matching.pairs, children, input.outcomes)
+    spec pairs = selected_pairs(analyzed.selection)
     balance.balanced_counts_are_close(
       children,
       pairs.map(pair => pair.participant),
@@ -123,17 +133,46 @@ proof fn same_blanks_keep_same_pairs(pairs: [Pair], input: Study, other: Outcome
   }
 }
 
-// The pairs have to be enough, and balanced, both with and without those that lack an outcome.
-spec fn may_be_shown(
+spec fn selected_pairs(selection: Tightening?) -> [Pair] {
+  if selection is some(selected) { selected.pairs } else { [] }
+}
+
+// If the matching is balanced and has enough pairs, those that have both outcomes are selected: all
+// of them, or what's left when they're tightened again.
+spec fn is_selected(
+  selection: Tightening?,
   matched: Matching,
   children: [Child],
   outcomes: Outcomes,
   standard: Standard,
 ) -> Bool {
+  measures = matched.measures
+  is_sound = matched.pairs.size >= standard.min_pairs
+    and matching.is_balanced(matched.pairs, children, measures, standard.max_gap)
+  selected = selection else return not is_sound
   complete = complete_pairs(matched.pairs, children, outcomes)
-  complete.size >= standard.min_pairs
+  is_sound
+    and if standard.is_aimed {
+      is_permutation(selected.pairs + selected.dropped, complete)
+        and matching.is_tightening(
+          selected.rounds, selected.pairs, selected.dropped, children, measures, standard,
+        )
+    } else {
+      identical(selected.pairs, complete) and selected.dropped.size == 0
+    }
+}
+
+// The matching's pairs and the selected ones both have to be enough, and balanced.
+spec fn may_be_shown(
+  selection: Tightening?,
+  matched: Matching,
+  children: [Child],
+  standard: Standard,
+) -> Bool {
+  selected = selected_pairs(selection)
+  min(matched.pairs.size, selected.size) >= standard.min_pairs
     and matching.is_balanced(matched.pairs, children, matched.measures, standard.max_gap)
-    and matching.is_balanced(complete, children, matched.measures, standard.max_gap)
+    and matching.is_balanced(selected, children, matched.measures, standard.max_gap)
 }
 
 spec fn outcome_at(children: [Child], outcomes: Outcomes, at: Size) -> Number? {
@@ -157,14 +196,14 @@ spec fn paired_outcomes(pairs: [Pair], children: [Child], outcomes: Outcomes) ->
 
 spec fn is_estimate_for(
   estimate: Estimate,
-  matched: Matching,
+  selection: Tightening?,
   children: [Child],
   outcomes: Outcomes,
 ) -> Bool {
-  complete = complete_pairs(matched.pairs, children, outcomes)
-  paired = paired_outcomes(complete, children, outcomes)
-  estimate.pair_count == complete.size
-    and complete.size >= 4
+  selected = selected_pairs(selection)
+  paired = paired_outcomes(selected, children, outcomes)
+  estimate.pair_count == selected.size
+    and selected.size >= 4
     and identical(estimate.effect, effect.estimate(paired))
 }
 
@@ -176,26 +215,45 @@ fn with_both_outcomes(pairs: [Pair], children: [Child], outcomes: Outcomes) -> L
   })
 }
 
+// This is given no outcomes, so their values can't choose the pairs for the estimate.
+fn select(
+  complete: [Pair],
+  matched: Matching,
+  children: [Child],
+  standard: Standard,
+) -> Tightening? {
+  if matched.pairs.size < standard.min_pairs or not matched.last_round().passes() { return none }
+  if standard.is_aimed {
+    return matching.tighten(complete, children, matched.measures, standard)
+  }
+
+  recheck = matching.check(complete, children, matched.measures, standard.max_gap)
+  Tightening { rounds: [recheck], pairs: complete, dropped: [] }
+}
+
 fn conclude(
+  selection: Tightening?,
   matched: Matching,
   children: [Child],
   outcomes: Outcomes,
   standard: Standard,
 ) -> Finding {
-  claim (result is :shown(_)) == may_be_shown(matched, children, outcomes, standard)
-  claim if result is :shown(estimate) { is_estimate_for(estimate, matched, children, outcomes) }
+  claim (result is :shown(_)) == may_be_shown(selection, matched, children, standard)
+  claim if result is :shown(estimate) { is_estimate_for(estimate, selection, children, outcomes) }
 
   if matched.pairs.size < standard.min_pairs { return :too_few_pairs }
-  if not matching.check(matched.pairs, children, matched.measures, standard.max_gap).passes() {
-    return :out_of_balance
+  selected = selection else return :out_of_balance
+  if selected.pairs.size < standard.min_pairs { return :too_few_outcomes(selected.pairs.size) }
+  recheck = selected.last_round()
+  if recheck.passes() {
+    return :shown(compare_outcomes(selected.pairs, children, outcomes))
   }
 
-  complete = with_both_outcomes(matched.pairs, children, outcomes)
-  if complete.size < standard.min_pairs { return :too_few_outcomes(complete.size) }
-  recheck = matching.check(complete, children, matched.measures, standard.max_gap)
-  if not recheck.passes() { return :outcomes_out_of_balance(recheck) }
-
-  :shown(compare_outcomes(complete, children, outcomes))
+  if selected.dropped.is_empty() {
+    :outcomes_out_of_balance(recheck)
+  } else {
+    :still_out_of_balance(recheck)
+  }
 }
 
 fn compare_outcomes(pairs: [Pair], children: [Child], outcomes: Outcomes) -> Estimate {

@@ -693,6 +693,20 @@ test "--aim rescues a study that dropping the farthest pairs loses" with scenari
   })
 }
 
+test "--aim tightens again after blank outcomes, and writes the same pairs" with scenarios {
+  small = case_file("small.csv")
+  blanks = small
+    .replace("p4,Oak,yes,61.3,free,61", "p4,Oak,yes,61.3,free,")
+    .replace("n28,Oak,no,57.8,free,54", "n28,Oak,no,57.8,free,")
+
+  with_tool(() => {
+    expect_report(small, "{small_options} --aim --pairs pairs.csv", "small.txt", 0)
+    expect_report(blanks, "{small_options} --aim --pairs blanks.csv", "small_blanks.txt", 0)
+    expect read_file("blanks.csv") == read_file("pairs.csv")
+    expect_report(blanks, "-n prior -c lunch --min-pairs 8 --aim", "small_blanks_withheld.txt", 1)
+  })
+}
+
 test "--aim goes for spreads and ranks, and for the first of equal gaps" with scenarios {
   lenient = "--min-pairs 6 --max-gap 0.25 --aim"
   with_tool(() => {

@@ -32,6 +32,8 @@ pub fn Check.unbalanced(self, measures: [Measure]) -> List<Measure> {
 // The last round is of `pairs`. Each earlier round also had some of the first in `dropped`.
 pub data Tightening { rounds: List<Check>, pairs: List<Pair>, dropped: List<Pair> }
 
+pub fn Tightening.last_round(self) -> read Check { @rounds[@rounds.size - 1] }
+
 pub data Matching {
   measures: List<Measure>,
   log_odds: List<F64>,       // Each child's log odds of joining.
@@ -118,26 +120,35 @@ spec fn drops_a_step(rounds: [Check], first_count: Int, standard: Standard) -> B
 }
 
 // The rounds are a true tightening of the first round's pairs, and the last round's are kept.
+pub spec fn is_tightening(
+  rounds: [Check],
+  pairs: [Pair],
+  dropped: [Pair],
+  children: [Child],
+  measures: [Measure],
+  standard: Standard,
+) -> Bool {
+  are_rounds_of(rounds, pairs + dropped, children, measures, standard)
+    and rounds[rounds.size - 1].pair_count == pairs.size
+}
+
 pub spec fn is_tightened(matched: Matching, children: [Child], standard: Standard) -> Bool {
-  are_rounds_of(
-    matched.rounds,
-    matched.pairs + matched.dropped,
-    children,
-    matched.measures,
-    standard,
-  ) and matched.rounds[matched.rounds.size - 1].pair_count == matched.pairs.size
+  is_tightening(
+    matched.rounds, matched.pairs, matched.dropped, children, matched.measures, standard,
+  )
 }
 
 // Each round drops the farthest pairs, a twentieth of the first round's, so there are at most 21.
 // Since the closest pairs are made first, that's the same as matching again with a tighter limit on
 // the distance. An aimed round drops a hundredth, and takes those that lean most.
-fn tighten(
+pub fn tighten(
   first: [Pair],
   children: [Child],
   measures: [Measure],
   standard: Standard,
 ) -> Tightening {
-  claim are_rounds_of(result.rounds, result.pairs + result.dropped, children, measures, standard)
+  claim is_tightening(result.rounds, result.pairs, result.dropped, children, measures, standard)
+  claim is_permutation(result.pairs + result.dropped, first)
 
   step = first.size.ceil_div(if standard.is_aimed { 100 } else { 20 })
   var rounds = List<Check>(), pairs = copy first, kept = first.size

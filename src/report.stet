@@ -13,7 +13,10 @@ pub fn of_analysis(roster: Roster, analyzed: Analysis, standard: Standard) -> Te
   // A report that has an estimate ends with that estimate's hidden bias.
   claim if analyzed.finding is :shown(estimate) { result.ends_with(hidden_bias(estimate.effect)) }
 
-  of_matching(roster, analyzed.matching, standard) + "\n" + finding(roster, analyzed, standard)
+  of_matching(roster, analyzed.matching, standard)
+    + "\n"
+    + tightening_again(roster, analyzed)
+    + finding(roster, analyzed, standard)
 }
 
 // A withheld report is the same, to the letter, whatever the outcomes' values are.
@@ -41,8 +44,25 @@ fn of_matching(roster: Roster, matched: Matching, standard: Standard) -> Text {
 }
 
 fn tightening(roster: Roster, matched: Matching, standard: Standard) -> Text {
+  name = if standard.is_aimed { "Aimed tightening" } else { "Tightening" }
+  title = "{name}, until no gap is over {standard.max_gap} standard deviations (SD), with at least "
+    + "{standard.min_pairs.with_commas()} pairs"
+  table_of_rounds(title, roster, matched, matched.rounds)
+}
+
+// A section and the blank line after it, or nothing if no pair with both outcomes was dropped.
+fn tightening_again(roster: Roster, analyzed: Analysis) -> Text {
+  if analyzed.selection is some(selected) and not selected.dropped.is_empty() {
+    title = "Aimed tightening again, among the pairs that have both outcomes"
+    return table_of_rounds(title, roster, analyzed.matching, selected.rounds) + "\n"
+  }
+
+  ""
+}
+
+fn table_of_rounds(title: Str, roster: Roster, matched: Matching, rounds: [Check]) -> Text {
   var rows: List<List<Text>> = [["round", "pairs", "out of balance", "widest gap", ""]]
-  for at, round in matched.rounds {
+  for at, round in rounds {
     failures = round.comparisons.count(each => each.verdict is not :balanced)
     rows.push(
       ["{at + 1}", round.pair_count.with_commas(), "{failures}"]
@@ -50,13 +70,7 @@ fn tightening(roster: Roster, matched: Matching, standard: Standard) -> Text {
     )
   }
 
-  name = if standard.is_aimed { "Aimed tightening" } else { "Tightening" }
-  section(
-    "{name}, until no gap is over {standard.max_gap} standard deviations (SD), with at least "
-      + "{standard.min_pairs.with_commas()} pairs",
-    rows,
-    [:right, :right, :right, :right, :left],
-  )
+  section(title, rows, [:right, :right, :right, :right, :left])
 }
 
 // Returns the gap and its measure's label, or nothing if there's no gap.
@@ -157,7 +171,7 @@ fn finding(roster: Roster, analyzed: Analysis, standard: Standard) -> Text {
   matched = analyzed.matching
   needed = "{standard.min_pairs.with_commas()} are needed"
   match analyzed.finding {
-    :shown(estimate) => shown(roster, matched, estimate) + "\n" + hidden_bias(estimate.effect)
+    :shown(estimate) => shown(roster, analyzed, estimate) + "\n" + hidden_bias(estimate.effect)
     :too_few_pairs =>
       withheld("There are too few pairs: {matched.pairs.size.with_commas()}, and {needed}.")
     :out_of_balance => withheld(
@@ -168,6 +182,10 @@ fn finding(roster: Roster, analyzed: Analysis, standard: Standard) -> Text {
       withheld("Too few pairs have both outcomes: {count.with_commas()}, and {needed}.")
     :outcomes_out_of_balance(recheck) => withheld(
       "Only {recheck.pair_count.with_commas()} pairs have both outcomes, and among them these are out of balance:",
+      failures(roster, matched, recheck),
+    )
+    :still_out_of_balance(recheck) => withheld(
+      "Too few pairs with both outcomes are left to tighten, and these are still out of balance:",
       failures(roster, matched, recheck),
     )
   }
@@ -181,7 +199,7 @@ fn failures(roster: Roster, matched: Matching, round: Check) -> List<Text> {
   round.unbalanced(matched.measures).map(measure => measure.label(roster))
 }
 
-fn shown(roster: Roster, matched: Matching, estimate: Estimate) -> Text {
+fn shown(roster: Roster, analyzed: Analysis, estimate: Estimate) -> Text {
   Effect { participant_average, nonparticipant_average, difference, margin, .. } = estimate.effect
   places = places_for(if margin > 0.0 { margin } else { difference.abs() })
   var lines: List<Text> = [
@@ -193,11 +211,13 @@ fn shown(roster: Roster, matched: Matching, estimate: Estimate) -> Text {
       + "{roster.participant_count().with_commas()} participants.",
   ]
 
-  left_out = matched.pairs.size - estimate.pair_count
-  if left_out > 0 {
-    lines.push(
-      "It leaves out {left_out.with_noun("pair", "pairs")} with a blank outcome. The rest are still balanced."
-    )
+  dropped = analyzed.selection?.dropped.size else 0
+  blank = analyzed.matching.pairs.size - estimate.pair_count - dropped
+  left_out = "It leaves out {blank.with_noun("pair", "pairs")} with a blank outcome"
+  if dropped > 0 {
+    lines.push("{left_out}, and {dropped.with_commas()} more to restore balance.")
+  } else if blank > 0 {
+    lines.push("{left_out}. The rest are still balanced.")
   }
 
   if estimate.effect.untied_count < 30 {

@@ -59,14 +59,14 @@ test "a cell can't put control characters or lines of its own in the report" {
 
 // The last paragraphs of the report, for pairs that each have a school to themselves. Each row has
 // the participant's cells from the lunch on, and then the nonparticipant's.
-fn finding_for(pairs: [(Str, Str)]) -> Text {
+fn finding_for(pairs: [(Str, Str)], standard: Standard = lenient) -> Text {
   var rows: Text = made_up.header
   for at, (participant, other) in pairs {
     rows += "p{at},s{at},yes,{at},1,{participant}\nn{at},s{at},no,{at},1,{other}\n"
   }
 
   input = study.parse(rows, made_up.columns)
-  finding(input.roster, analysis.analyze(input, lenient), lenient)
+  finding(input.roster, analysis.analyze(input, standard), standard)
 }
 
 test "each reason for withholding the estimate is given" {
@@ -81,6 +81,28 @@ test "each reason for withholding the estimate is given" {
         lunch = paid
 
     """
+}
+
+const aimed = Standard { ..lenient, is_aimed: true }
+
+test "if tightening again drops nothing, the finding is worded as it is without --aim" {
+  twins = List.filled(5, ("free,1", "free,0"))
+  pairs = twins + each(
+    List.filled(1, ("free,", "free,0")),
+    [("free,1", "paid,0"), ("paid,", "free,0")],
+    [("free,1", "free,0"), ("free,", "free,0")],
+  )
+
+  expect finding_for(pairs, aimed) == finding_for(pairs)
+}
+
+test "one pair that's dropped to restore balance is counted apart from one with a blank" {
+  pairs = List.filled(6, ("free,1", "free,0")) + [("free,9", "paid,0"), ("paid,", "free,0")]
+  text = finding_for(pairs, aimed)
+  expect text.contains("Difference: +1.00 ") and text.contains("speaks for 6 of the 8 participants")
+  expect text.contains(
+    "It leaves out 1 pair with a blank outcome, and 1 more to restore balance.\n"
+  )
 }
 
 test "a small study with a blank outcome says what its estimate rests on" {
