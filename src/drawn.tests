@@ -27,7 +27,7 @@ const id_prefixes: List<Text> = ["c", "C", "0", "=", "'=", "a,\"b\" "]
 
 const category_values: List<Text> = ["red", "Red", "", "blue"]
 
-pub fn Drawn.new(seed: Int) -> Drawn {
+pub fn Drawn.new(seed: Int, size_limit: Int = 160) -> Drawn {
   var rng = random.new(seed)
   number_count = rng.below(3)
   category_count = if number_count == 0 { 1 + rng.below(3) } else { rng.below(3) }
@@ -45,7 +45,7 @@ pub fn Drawn.new(seed: Int) -> Drawn {
   blank_share = [0.0, 0.03, 0.15, 0.4][rng.below(4)]
   effect = [-4.0, 0.0, 2.0, 12.0][rng.below(4)]
   var pupils = List<Pupil>()
-  for at in 0..rng.below(160) {
+  for at in 0..rng.below(size_limit) {
     var pupil = draw_pupil(columns, edit rng)
     if at > 0 and rng.chance(twin_share) {
       pupil = Pupil { ..pupils[rng.below(at)], joined: pupil.joined }
@@ -59,6 +59,22 @@ pub fn Drawn.new(seed: Int) -> Drawn {
 
   max_gap = gap_limits[rng.below(gap_limits.size)]
   Drawn { columns, pupils, standard: Standard { max_gap, min_pairs: 6 + rng.below(20) } }
+}
+
+// A study for --aim. In half of them the participants' numbers are bunched, and a few of everyone's
+// are far out, which can leave only the ranks to show it.
+pub fn aimed(seed: Int, size_limit: Int = 160) -> Drawn {
+  var sample = Drawn(seed, size_limit), rng = random.new(seed + 1)
+  sample.standard.is_aimed = true
+  if rng.chance(0.5) { return sample }
+  for edit pupil in sample.pupils {
+    for edit cell in pupil.numbers {
+      if pupil.joined { cell = cell.map(value => value.clamp(1.5, 2.0)) }
+      if rng.chance(0.1) { cell = 50.0 }
+    }
+  }
+
+  sample
 }
 
 // The backgrounds of those who join lean one way.
@@ -102,6 +118,7 @@ pub fn Drawn.options(self) -> Text {
   @columns.numbers.map(name => "-n {name} ").join("")
     + @columns.categories.map(name => "-c {name} ").join("")
     + "--max-gap {@standard.max_gap} --min-pairs {@standard.min_pairs}"
+    + if @standard.is_aimed { " --aim" } else { "" }
 }
 
 pub fn Drawn.pupil(self, id: Str) -> Pupil {

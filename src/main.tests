@@ -6,7 +6,8 @@ import server/scenarios {
 }
 import ./drawn { Drawn, Pupil }
 import ./made_up { Row }
-import ./plain { Ending }
+import ./plain { Couple, Ending }
+import ./plain_aim { Target }
 import ./printed { Printed }
 
 const club: [u8] = embed "../examples/club.csv"
@@ -587,12 +588,18 @@ fn expect_plain_outcome(sample: Drawn, output: Printed) {
   if lines.is_empty() { return }
 
   complete = plain.with_outcomes(couples)
+  expect_estimate_from(complete, sample, lines)
+  expect lines[3].starts_with("It leaves out {couples.size - complete.size} pair")
+    == (complete.size < couples.size)
+}
+
+fn expect_estimate_from(complete: [Couple], sample: Drawn, lines: [Text]) {
   expect shows(lines[0], [
     plain.average_outcome(complete.map(each => each.participant)),
     plain.average_outcome(complete.map(each => each.partner)),
   ])
 
-  differences = plain.differences(couples)
+  differences = plain.differences(complete)
   center = plain.average(differences)
   margin = 1.959964 * (plain.variance(differences) / (F64(complete.size) - 3.841459)).sqrt()
   expect shows(lines[1], [center, center - margin, center + margin])
@@ -600,8 +607,6 @@ fn expect_plain_outcome(sample: Drawn, output: Printed) {
   joined = sample.pupils.filter(pupil => pupil.joined)
   others = sample.pupils.filter(pupil => not pupil.joined)
   expect lines[2] == "This speaks for {complete.size} of the {joined.size} participants."
-  expect lines[3].starts_with("It leaves out {couples.size - complete.size} pair")
-    == (complete.size < couples.size)
   expect shows(lines[lines.size - 1], [
     plain.average_outcome(joined) - plain.average_outcome(others),
   ])
@@ -719,5 +724,104 @@ test "--aim goes for spreads and ranks, and for the first of equal gaps" with sc
 test "--aim drops two of 103 pairs at a time, but leaves --min-pairs" with scenarios {
   with_tool(() => {
     expect_report(case_file("many.csv"), "-n prior --min-pairs 96 --max-gap 0 --aim", "many.txt", 1)
+  })
+}
+
+// The first round's pairs without --aim, closest first.
+fn first_couples(sample: Drawn) -> List<Couple> {
+  roster = sample.study().roster
+  matching.match_children(roster, Standard { max_gap: 0.1, min_pairs: 999 }).pairs
+    .map(pair => Couple {
+      participant: sample.pupil(roster.children[pair.participant].id),
+      partner: sample.pupil(roster.children[pair.nonparticipant].id),
+    })
+}
+
+// What a study put to the test. `restored_balance` is none unless a second tightening dropped
+// pairs.
+data Tried { targets: List<Target>, restored_balance: Bool? }
+
+fn expect_plain_aim(sample: Drawn) -> Tried {
+  output = run_on(sample)
+  expect_counts_agree(sample, output)
+  expect_true_statuses(sample, output)
+
+  first = plain_aim.tighten(sample, first_couples(sample))
+  expect output.round_sizes("Aimed tightening,") == first.round_sizes
+  expect plain.couples_in(sample, output).map(each => each.participant.id).sorted()
+    == first.couples.map(each => each.participant.id).sorted()
+
+  complete = plain.with_outcomes(first.couples)
+  second = plain_aim.tighten(sample, complete)
+  if plain.ending_of(sample, first.couples) is :out_of_balance or second.targets.is_empty() {
+    expect not output.report.contains("again") and not output.report.contains("restore")
+    expect_plain_verdict(sample, output)
+    expect_plain_outcome(sample, output)
+    return Tried { targets: first.targets, restored_balance: none }
+  }
+
+  expect output.round_sizes("Aimed tightening again,") == second.round_sizes
+  unbalanced = plain.unbalanced(sample, second.couples)
+  if unbalanced.is_empty() {
+    lines = output.section("Outcome")
+    expect output.exit_code == 0
+    expect_estimate_from(second.couples, sample, lines)
+    expect shows(lines[3], [
+      F64(first.couples.size - complete.size),
+      F64(complete.size - second.couples.size),
+    ])
+    bias = output.section("Hidden bias")
+    expect_hidden_bias(plain.differences(second.couples), bias[1], bias[2])
+  } else {
+    reason: Text =
+      "Too few pairs with both outcomes are left to tighten, and these are still out of balance:"
+    expect output.exit_code == 1 and output.section("Outcome").is_empty()
+    expect output.section("The effect estimate is withheld") == [reason] + unbalanced
+  }
+
+  Tried { targets: first.targets + second.targets, restored_balance: unbalanced.is_empty() }
+}
+
+test "--aim agrees with a plain reading of its steps" (seed: u32) with scenarios {
+  with_tool(() => { _ = expect_plain_aim(drawn.aimed(seed)) })
+}
+
+test "--aim agrees with the plain reading on each test, and each way of tightening again"
+    with scenarios {
+  set_time_limit(120s)
+  with_tool(() => {
+    tried = List.filled_by(600, seed => expect_plain_aim(drawn.aimed(seed)))
+    for target in Target.all { expect tried.any(each => each.targets.has(target)) }
+    for restored in [true, false] {
+      expect tried.count(each => each.restored_balance == restored) >= 5
+    }
+  })
+}
+
+test "--aim agrees with the plain reading when each round drops several pairs" with scenarios {
+  sample = drawn.aimed(each(0..12), size_limit: 900)
+  with_tool(() => { _ = expect_plain_aim(sample) })
+}
+
+// The report up to the estimate or the reason for withholding it.
+fn choice_of_pairs(output: Printed) -> Text { output.report.cut_text("\nOutcome\n").0 }
+
+test "with --aim, outcomes' values choose no pairs, and blanks change only the estimate's" (
+  seed: u32,
+) with scenarios {
+  sample = drawn.aimed(seed)
+  var rng = random.new(seed), revalued = copy sample, reblanked = copy sample
+  for edit pupil in revalued.pupils { pupil.outcome = pupil.outcome.map(_ => F64(rng.below(100))) }
+  for edit pupil in reblanked.pupils {
+    pupil.outcome = if rng.chance(0.2) { none } else { 1.0 }
+  }
+
+  with_tool(() => {
+    output = run_on(sample)
+    expect choice_of_pairs(run_on(revalued)) == choice_of_pairs(output)
+    other = run_on(reblanked)
+    expect other.pairs_file == output.pairs_file
+    expect other.report.split_text("\n\n").list()[..3]
+      == output.report.split_text("\n\n").list()[..3]
   })
 }

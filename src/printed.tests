@@ -35,9 +35,9 @@ pub fn Printed.count_of(self, state: Str) -> Int {
   line.cut(' ').0.to_int() else panic("the line starts with a count")
 }
 
-// The number of pairs in each round of tightening.
-pub fn Printed.round_sizes(self) -> List<Int> {
-  @section("Tightening")[1..].map(line => {
+// The number of pairs in each round of the table with this title, or else of the first table.
+pub fn Printed.round_sizes(self, title: Str = "") -> List<Int> {
+  @section(title)[1..].map(line => {
     line.words().get(1)?.to_int() else panic("the second column is a count")
   })
 }
