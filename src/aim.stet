@@ -3,28 +3,31 @@ import ./balance { Failure, GapLimit, Group }
 import ./measure { Measure }
 import ./number { Number }
 import ./pairing { Pair }
-import ./roster { Child }
 
 // Puts last the pairs that lean most on the widest of the `unbalanced` measures. Among equal leans,
-// the farthest is last.
+// the farthest is last. The groups are the pairs' two sides, in the same order.
 pub fn by_lean(
   pairs: [Pair],
-  children: [Child],
+  joined: Group,
+  others: Group,
   unbalanced: [Measure],
   limit: GapLimit,
 ) -> List<Pair> {
-  joined = Group(children, pairs.map(pair => pair.participant))
-  others = Group(children, pairs.map(pair => pair.nonparticipant))
+  claim is_permutation(result, pairs)
+
   failure = balance.first_failure(widest(unbalanced, joined, others), joined, others, limit)
     else panic("the measure is out of balance")
 
   // No paired child has a blank number, so there's a lean for each pair.
   leans = leans_on(failure)
   var keyed = List.filled_by(pairs.size, at => (leans[at], pairs[at]))
+  spec unsorted = keyed
+  prove identical(unsorted.map(each => each.1), pairs)
   keyed.sort_with(((lean, pair), (other_lean, other)) => {
     if lean != other_lean { lean < other_lean } else { pair.comes_before(other) }
   })
 
+  proof permutation_map(keyed, unsorted, each => each.1)
   keyed.map(each => each.1)
 }
 

@@ -1,3 +1,5 @@
+import ./roster { Child }
+
 // Sorts pairs by their lean on the widest of some number columns, which each have the participants'
 // values and then their matches'. Earlier pairs are closer. Returns positions, first to go first.
 fn order_of(columns: [(List<Number>, List<Number>)], limit: GapLimit = 0.1) -> List<Int> {
@@ -10,14 +12,14 @@ fn order_of(columns: [(List<Number>, List<Number>)], limit: GapLimit = 0.1) -> L
     categories: [],
   })
 
-  pairs = List.filled_by(count, at => Pair {
-    participant: at,
-    nonparticipant: count + at,
-    distance: F64(at),
-  })
+  pairs = List
+    .filled_by(count, at => Pair { participant: at, nonparticipant: count + at, distance: F64(at) })
+    .reversed()
 
+  joined = Group(children, pairs.map(pair => pair.participant))
+  others = Group(children, pairs.map(pair => pair.nonparticipant))
   measures = List.filled_by(columns.size, column => Measure.number(column))
-  by_lean(pairs.reversed(), children, measures, limit).reversed().map(pair => Int(pair.participant))
+  by_lean(pairs, joined, others, measures, limit).reversed().map(pair => Int(pair.participant))
 }
 
 test "on averages, the pairs that favor the higher group most go first" {

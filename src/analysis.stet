@@ -50,10 +50,17 @@ pub fn analyze(input: Study, standard: Standard) -> Analysis {
     is_estimate_for(estimate, result.selection, input.roster.children, input.outcomes)
   }
 
+  // The estimate has no pair that the matching lacks, and counts no child twice.
+  claim pairing.are_among(selected_pairs(result.selection), result.matching.pairs)
+
   matched = matching.match_children(input.roster, standard)
   proof ids.follow_from_positions(matched, input.roster)
   complete = with_both_outcomes(matched.pairs, input.roster.children, input.outcomes)
   selection = select(complete, matched, input.roster.children, standard)
+  prove is_selected(selection, matched, input.roster.children, input.outcomes, standard)
+  proof selection_is_among_pairs(
+    selection, matched, input.roster.children, input.outcomes, standard,
+  )
   finding = conclude(selection, matched, input.roster.children, input.outcomes, standard)
   Analysis { matching: matched, selection, finding }
 }
@@ -97,6 +104,21 @@ pub proof fn compared_shares_are_close(
       value,
       standard.max_gap,
     )
+  }
+}
+
+// Other values for the same outcomes leave the estimate with the same pairs.
+pub proof fn values_never_select_pairs(input: Study, other: Outcomes, standard: Standard) {
+  require have_same_blanks(input, other)
+
+  claim if analyze(input, standard) returns first {
+    if analyze(Study { ..input, outcomes: other }, standard) returns second {
+      identical(first.selection, second.selection)
+    }
+  }
+
+  if analyze(input, standard) returns first {
+    same_blanks_keep_same_pairs(first.matching.pairs, input, other)
   }
 }
 
@@ -158,8 +180,30 @@ spec fn is_selected(
           selected.rounds, selected.pairs, selected.dropped, children, measures, standard,
         )
     } else {
-      identical(selected.pairs, complete) and selected.dropped.size == 0
+      identical(selected.pairs, complete)
+        and selected.dropped.size == 0
+        and selected.rounds.size == 1
+        and selected.rounds[0].passes()
+          == matching.is_balanced(complete, children, measures, standard.max_gap)
     }
+}
+
+proof fn selection_is_among_pairs(
+  selection: Tightening?,
+  matched: Matching,
+  children: [Child],
+  outcomes: Outcomes,
+  standard: Standard,
+) {
+  require is_selected(selection, matched, children, outcomes, standard)
+
+  claim pairing.are_among(selected_pairs(selection), matched.pairs)
+
+  spec complete = complete_pairs(matched.pairs, children, outcomes)
+  prove pairing.are_among(complete, matched.pairs)
+  if selection is some(selected) and standard.is_aimed {
+    pairing.part_is_among(selected.pairs, selected.dropped, complete)
+  }
 }
 
 // The matching's pairs and the selected ones both have to be enough, and balanced.
@@ -238,6 +282,7 @@ fn conclude(
   outcomes: Outcomes,
   standard: Standard,
 ) -> Finding {
+  proved require is_selected(selection, matched, children, outcomes, standard)
   claim (result is :shown(_)) == may_be_shown(selection, matched, children, standard)
   claim if result is :shown(estimate) { is_estimate_for(estimate, selection, children, outcomes) }
 

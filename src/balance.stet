@@ -277,6 +277,89 @@ fn compare_numbers(a: [Number], b: [Number], limit: GapLimit) -> Comparison {
   Comparison { ..comparison, verdict: :ranks_differ }
 }
 
+// Balance doesn't depend on the order of either group.
+pub proof fn order_is_ignored(
+  measure: Measure,
+  children: [Child],
+  a: [Size],
+  b: [Size],
+  new_a: [Size],
+  new_b: [Size],
+  limit: GapLimit,
+) {
+  require is_permutation(a, new_a), is_permutation(b, new_b)
+
+  claim is_balanced_on(measure, children, a, b, limit)
+    == is_balanced_on(measure, children, new_a, new_b, limit)
+
+  cells_are_reordered(measure, children, a, new_a)
+  cells_are_reordered(measure, children, b, new_b)
+  spec first = cells_of(measure, children, a)
+  spec second = cells_of(measure, children, b)
+  spec new_first = cells_of(measure, children, new_a)
+  spec new_second = cells_of(measure, children, new_b)
+  likeness_ignores_order(first, second, new_first, new_second, limit)
+
+  spec pool = first + second
+  spec new_pool = new_first + new_second
+  ranks.are_reordered(first, pool, new_first, new_pool)
+  ranks.are_reordered(second, pool, new_second, new_pool)
+  likeness_ignores_order(
+    ranks.within(first, pool),
+    ranks.within(second, pool),
+    ranks.within(new_first, new_pool),
+    ranks.within(new_second, new_pool),
+    limit,
+  )
+}
+
+proof fn cells_are_reordered(measure: Measure, children: [Child], members: [Size], other: [Size]) {
+  require is_permutation(members, other)
+
+  claim is_permutation(cells_of(measure, children, members), cells_of(measure, children, other))
+
+  if measure is :number(column) {
+    prove every value: Number {
+      cells_of(measure, children, members).count_of(value)
+        == cells_of(measure, children, other).count_of(value)
+    } by {
+      count_of_number(children, members, column, value)
+      count_of_number(children, other, column, value)
+    }
+  }
+}
+
+proof fn count_of_number(children: [Child], members: [Size], column: Size, value: Number) {
+  claim cells_of(:number(column), children, members).count_of(value)
+    == members.count(at => number_at(children, at, column) == value)
+
+  if members.size > 0 {
+    count_of_number(children, members[..members.size - 1], column, value)
+  }
+}
+
+proof fn likeness_ignores_order(
+  a: [Number],
+  b: [Number],
+  new_a: [Number],
+  new_b: [Number],
+  limit: GapLimit,
+) {
+  require is_permutation(a, new_a), is_permutation(b, new_b)
+
+  claim are_alike(a, b, limit, false) == are_alike(new_a, new_b, limit, false)
+  claim are_alike(a, b, limit, true) == are_alike(new_a, new_b, limit, true)
+
+  prove a.size == new_a.size and b.size == new_b.size
+  prove total(a) == total(new_a) and total(b) == total(new_b)
+  prove total_of_squares(a) == total_of_squares(new_a)
+    and total_of_squares(b) == total_of_squares(new_b)
+  prove scaled_average(a, b) == scaled_average(new_a, new_b)
+  prove scaled_average(b, a) == scaled_average(new_b, new_a)
+  prove scaled_variance(a, b) == scaled_variance(new_a, new_b)
+  prove scaled_variance(b, a) == scaled_variance(new_b, new_a)
+}
+
 // How far apart two groups' averages are in standard deviations, as an exact ratio. Floats would
 // tell equal gaps apart, such as those of one score in two units.
 pub type Gap { squared: Integer, variances: Integer }

@@ -68,14 +68,52 @@ pub spec fn is_balanced(
   }
 }
 
+proof fn order_is_ignored(
+  pairs: [Pair],
+  other: [Pair],
+  children: [Child],
+  measures: [Measure],
+  limit: GapLimit,
+) {
+  require is_permutation(pairs, other)
+
+  claim is_balanced(pairs, children, measures, limit)
+    == is_balanced(other, children, measures, limit)
+
+  spec a = pairs.map(pair => pair.participant)
+  spec b = pairs.map(pair => pair.nonparticipant)
+  spec new_a = other.map(pair => pair.participant)
+  spec new_b = other.map(pair => pair.nonparticipant)
+  permutation_map(pairs, other, pair => pair.participant)
+  permutation_map(pairs, other, pair => pair.nonparticipant)
+  prove every each in measures {
+    balance.is_balanced_on(each, children, a, b, limit)
+      == balance.is_balanced_on(each, children, new_a, new_b, limit)
+  } by {
+    balance.order_is_ignored(each, children, a, b, new_a, new_b, limit)
+  }
+}
+
 pub fn check(pairs: [Pair], children: [Child], measures: [Measure], limit: GapLimit) -> Check {
   claim result.pair_count == pairs.size
   claim result.passes() == is_balanced(pairs, children, measures, limit)
 
-  joined = Group(children, pairs.map(pair => pair.participant))
-  others = Group(children, pairs.map(pair => pair.nonparticipant))
+  (joined, others) = groups_of(pairs, children)
+  check_groups(joined, others, measures, limit)
+}
+
+fn groups_of(pairs: [Pair], children: [Child]) -> (Group, Group) {
+  (
+    Group(children, pairs.map(pair => pair.participant)),
+    Group(children, pairs.map(pair => pair.nonparticipant)),
+  )
+}
+
+fn check_groups(joined: Group, others: Group, measures: [Measure], limit: GapLimit) -> Check {
+  proved require joined.children == others.children
+
   comparisons = measures.map(each => balance.compare_on(each, joined, others, limit))
-  Check { pair_count: pairs.size, comparisons }
+  Check { pair_count: joined.members.size, comparisons }
 }
 
 // Whether a round is a true check of the first pairs, and has as many as the standard asks for.
@@ -89,6 +127,33 @@ spec fn is_round_of(
   min(pairs.size, standard.min_pairs) <= round.pair_count <= pairs.size
     and round.passes()
       == is_balanced(pairs[..round.pair_count], children, measures, standard.max_gap)
+}
+
+// Reordering pairs that a round had leaves it a true check.
+proof fn round_stays_true(
+  round: Check,
+  pairs: [Pair],
+  front: [Pair],
+  children: [Child],
+  measures: [Measure],
+  standard: Standard,
+) {
+  require is_round_of(round, pairs, children, measures, standard)
+  require front.size <= round.pair_count, is_permutation(front, pairs[..front.size])
+
+  spec reordered = front + pairs[front.size..]
+  claim is_round_of(round, reordered, children, measures, standard)
+
+  spec between = pairs[front.size..round.pair_count]
+  prove identical(reordered[..round.pair_count], front + between)
+  prove identical(pairs[..round.pair_count], pairs[..front.size] + between)
+  order_is_ignored(
+    reordered[..round.pair_count],
+    pairs[..round.pair_count],
+    children,
+    measures,
+    standard.max_gap,
+  )
 }
 
 spec fn are_rounds_of(
@@ -160,19 +225,32 @@ pub fn tighten(
         pairs.size
       }
 
+    invariant is_permutation(pairs, first)
+    invariant every round in rounds { round.pair_count >= kept }
     invariant rounds.size == 0 or rounds[0].pair_count == pairs.size
     invariant every round in rounds { not round.passes() and round.pair_count > standard.min_pairs }
     invariant every round in rounds { is_round_of(round, pairs, children, measures, standard) }
 
-    round = check(pairs[..kept], children, measures, standard.max_gap)
+    // Making the groups is half of a round's work, so the aim uses the same ones.
+    (joined, others) = groups_of(pairs[..kept], children)
+    round = check_groups(joined, others, measures, standard.max_gap)
     rounds.push(round)
     if round.passes() or kept <= standard.min_pairs {
+      prove identical(pairs[..kept] + pairs[kept..], pairs)
       return Tightening { rounds, pairs: pairs[..kept], dropped: pairs[kept..] }
     }
 
     if standard.is_aimed {
-      pairs = aim.by_lean(pairs[..kept], children, round.unbalanced(measures), standard.max_gap)
-        + pairs[kept..]
+      unbalanced = round.unbalanced(measures)
+      ordered = aim.by_lean(pairs[..kept], joined, others, unbalanced, standard.max_gap)
+      prove every each in rounds {
+        is_round_of(each, ordered + pairs[kept..], children, measures, standard)
+      } by {
+        round_stays_true(each, pairs, ordered, children, measures, standard)
+      }
+
+      prove identical(pairs[..kept] + pairs[kept..], pairs)
+      pairs = ordered + pairs[kept..]
     }
 
     kept = max(kept - step, standard.min_pairs)
@@ -231,6 +309,10 @@ pub fn match_children(roster: Roster, standard: Standard) -> Matching {
 
   loosest = pairing.closest_first(Candidates { children, scores, profiles })
   Tightening { rounds, pairs, dropped } = tighten(loosest, children, measures, standard)
+  proof pairing.part_is_among(pairs, dropped, loosest)
+  prove every pair in pairs { pairing.is_allowed(pair, children, scores) }
+  prove every pair in pairs { pairing.has_no_blank(pair, children) }
+  prove every pair in pairs { is_fair(pair, children, log_odds) }
 
   joined = everyone(children, joined: true)
   others = everyone(children, joined: false)

@@ -27,6 +27,24 @@ pub proof fn appearances_split(pairs: [Pair], at: Size, child: Int) {
     == appearances(pairs[..at], child) + appearances(pairs[at..], child)
 }
 
+// Each of `part` is one of `whole`, and no child appears in it more often.
+pub spec fn are_among(part: [Pair], whole: [Pair]) -> Bool {
+  (every pair in part {
+    any each in whole { identical(each, pair) }
+  }) and every child: Int { appearances(part, child) <= appearances(whole, child) }
+}
+
+pub proof fn part_is_among(part: [Pair], rest: [Pair], whole: [Pair]) {
+  require is_permutation(part + rest, whole)
+
+  claim are_among(part, whole)
+
+  permutation_has_same_items(part + rest, whole)
+  prove every child: Int {
+    appearances(part, child) + appearances(rest, child) == appearances(whole, child)
+  }
+}
+
 pub spec fn is_allowed(pair: Pair, children: [Child], scores: [F64]) -> Bool {
   max(pair.participant, pair.nonparticipant) < min(children.size, scores.size)
     and children[pair.participant].joined
@@ -39,7 +57,7 @@ spec fn is_complete(children: [Child], at: Size) -> Bool {
   at < children.size and not children[at].numbers.has(none)
 }
 
-spec fn has_no_blank(pair: Pair, children: [Child]) -> Bool {
+pub spec fn has_no_blank(pair: Pair, children: [Child]) -> Bool {
   is_complete(children, pair.participant) and is_complete(children, pair.nonparticipant)
 }
 

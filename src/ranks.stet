@@ -9,6 +9,19 @@ pub spec fn within(group: [Number], pool: [Number]) -> [Number] {
   })
 }
 
+pub proof fn are_reordered(
+  group: [Number],
+  pool: [Number],
+  new_group: [Number],
+  new_pool: [Number],
+) {
+  require is_permutation(group, new_group), is_permutation(pool, new_pool)
+
+  claim is_permutation(within(group, pool), within(new_group, new_pool))
+
+  prove within(group, pool) == within(group, new_pool)
+}
+
 spec fn as_number(rank: Int) -> Number {
   if 0 <= rank <= 1_000_000_000_000_000 { Number(Millionths.units(rank)) } else { 0 }
 }
