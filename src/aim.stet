@@ -21,13 +21,11 @@ pub fn by_lean(
   // No paired child has a blank number, so there's a lean for each pair.
   leans = leans_on(failure)
   var keyed = List.filled_by(pairs.size, at => (leans[at], pairs[at]))
-  spec unsorted = keyed
-  prove identical(unsorted.map(each => each.1), pairs)
+  prove identical(keyed.map(each => each.1), pairs)
   keyed.sort_with(((lean, pair), (other_lean, other)) => {
     if lean != other_lean { lean < other_lean } else { pair.comes_before(other) }
   })
 
-  proof permutation_map(keyed, unsorted, each => each.1)
   keyed.map(each => each.1)
 }
 

@@ -57,7 +57,6 @@ pub fn analyze(input: Study, standard: Standard) -> Analysis {
   proof ids.follow_from_positions(matched, input.roster)
   complete = with_both_outcomes(matched.pairs, input.roster.children, input.outcomes)
   selection = select(complete, matched, input.roster.children, standard)
-  prove is_selected(selection, matched, input.roster.children, input.outcomes, standard)
   proof selection_is_among_pairs(
     selection, matched, input.roster.children, input.outcomes, standard,
   )
@@ -198,12 +197,6 @@ proof fn selection_is_among_pairs(
   require is_selected(selection, matched, children, outcomes, standard)
 
   claim pairing.are_among(selected_pairs(selection), matched.pairs)
-
-  spec complete = complete_pairs(matched.pairs, children, outcomes)
-  prove pairing.are_among(complete, matched.pairs)
-  if selection is some(selected) and standard.is_aimed {
-    pairing.part_is_among(selected.pairs, selected.dropped, complete)
-  }
 }
 
 // The matching's pairs and the selected ones both have to be enough, and balanced.

@@ -293,7 +293,7 @@ pub proof fn order_is_ignored(
     == is_balanced_on(measure, children, new_a, new_b, limit)
 
   cells_are_reordered(measure, children, a, new_a)
-  cells_are_reordered(measure, children, b, new_b)
+  cells_are_reordered(measure, children, b, new_b)  // The argument is the same for both groups.
   spec first = cells_of(measure, children, a)
   spec second = cells_of(measure, children, b)
   spec new_first = cells_of(measure, children, new_a)
@@ -303,7 +303,7 @@ pub proof fn order_is_ignored(
   spec pool = first + second
   spec new_pool = new_first + new_second
   ranks.are_reordered(first, pool, new_first, new_pool)
-  ranks.are_reordered(second, pool, new_second, new_pool)
+  ranks.are_reordered(second, pool, new_second, new_pool)  // And so it is for their ranks.
   likeness_ignores_order(
     ranks.within(first, pool),
     ranks.within(second, pool),
@@ -350,14 +350,9 @@ proof fn likeness_ignores_order(
   claim are_alike(a, b, limit, false) == are_alike(new_a, new_b, limit, false)
   claim are_alike(a, b, limit, true) == are_alike(new_a, new_b, limit, true)
 
-  prove a.size == new_a.size and b.size == new_b.size
   prove total(a) == total(new_a) and total(b) == total(new_b)
   prove total_of_squares(a) == total_of_squares(new_a)
     and total_of_squares(b) == total_of_squares(new_b)
-  prove scaled_average(a, b) == scaled_average(new_a, new_b)
-  prove scaled_average(b, a) == scaled_average(new_b, new_a)
-  prove scaled_variance(a, b) == scaled_variance(new_a, new_b)
-  prove scaled_variance(b, a) == scaled_variance(new_b, new_a)
 }
 
 // How far apart two groups' averages are in standard deviations, as an exact ratio. Floats would

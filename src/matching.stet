@@ -84,8 +84,6 @@ proof fn order_is_ignored(
   spec b = pairs.map(pair => pair.nonparticipant)
   spec new_a = other.map(pair => pair.participant)
   spec new_b = other.map(pair => pair.nonparticipant)
-  permutation_map(pairs, other, pair => pair.participant)
-  permutation_map(pairs, other, pair => pair.nonparticipant)
   prove every each in measures {
     balance.is_balanced_on(each, children, a, b, limit)
       == balance.is_balanced_on(each, children, new_a, new_b, limit)
@@ -144,9 +142,6 @@ proof fn round_stays_true(
   spec reordered = front + pairs[front.size..]
   claim is_round_of(round, reordered, children, measures, standard)
 
-  spec between = pairs[front.size..round.pair_count]
-  prove identical(reordered[..round.pair_count], front + between)
-  prove identical(pairs[..round.pair_count], pairs[..front.size] + between)
   order_is_ignored(
     reordered[..round.pair_count],
     pairs[..round.pair_count],
@@ -312,7 +307,6 @@ pub fn match_children(roster: Roster, standard: Standard) -> Matching {
   proof pairing.part_is_among(pairs, dropped, loosest)
   prove every pair in pairs { pairing.is_allowed(pair, children, scores) }
   prove every pair in pairs { pairing.has_no_blank(pair, children) }
-  prove every pair in pairs { is_fair(pair, children, log_odds) }
 
   joined = everyone(children, joined: true)
   others = everyone(children, joined: false)

@@ -38,11 +38,6 @@ pub proof fn part_is_among(part: [Pair], rest: [Pair], whole: [Pair]) {
   require is_permutation(part + rest, whole)
 
   claim are_among(part, whole)
-
-  permutation_has_same_items(part + rest, whole)
-  prove every child: Int {
-    appearances(part, child) + appearances(rest, child) == appearances(whole, child)
-  }
 }
 
 pub spec fn is_allowed(pair: Pair, children: [Child], scores: [F64]) -> Bool {
