@@ -61,6 +61,24 @@ test "blank scores don't invent an effect when the club does nothing" {
   expect shown >= 18 and misses <= 3
 }
 
+test "aiming rescues small studies with blank outcomes, and doesn't invent an effect" {
+  var unaimed = 0, shown = 0, misses = 0
+  for seed in 0..100 {
+    var rng = random.new(1000 + seed)
+    rows = made_up.rows(seed, 250, effect: 0.0).map(row => {
+      if rng.chance(0.08) { Row { ..row, outcome: "" } } else { row }
+    })
+
+    if analysis_of(rows).finding is :shown(_) { unaimed += 1 }
+    if analysis_of(rows, Standard { ..usual, is_aimed: true }).finding is :shown(estimate) {
+      shown += 1
+      if estimate.effect.bias_to_doubt is not none { misses += 1 }
+    }
+  }
+
+  expect shown >= 80 and shown >= unaimed + 20 and misses <= 10
+}
+
 test "the fewest pairs allowed are enough, and one fewer isn't" {
   expect analysis_of(twins(30)).finding is :shown(estimate) and estimate.effect.difference == 2.0
   expect analysis_of(twins(29)).finding is :too_few_pairs
