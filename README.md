@@ -25,6 +25,28 @@ A gamma near 1 means a fragile result. To see an estimate withheld, and to get t
 
     tmp/main examples/club.csv -n prior_score -c lunch --max-gap 0 --min-pairs 140 --pairs tmp/pairs.csv
 
+## Aiming the tightening
+Tightening drops the farthest pairs, which often aren't the ones that cause a gap, so a club of
+ordinary size may get no estimate. `--aim` drops the pairs that do cause it. This made-up study is
+withheld as it stands:
+
+    tmp/main examples/small_club.csv -n prior -c lunch --min-pairs 6
+
+With `--aim` added, it's balanced after losing 2 of its 13 pairs:
+
+    Aimed tightening, until no gap is over 0.10 standard deviations (SD), with at least 6 pairs
+      round  pairs  out of balance  widest gap
+          1     13               2       0.154  lunch = free
+          2     12               1       0.072  prior
+          3     11               0       0.048  prior
+    ...
+      Difference: +4.55 (95% interval -0.21 to +9.30)
+      This speaks for 11 of the 19 participants.
+
+**Choose whether to use `--aim` before you see an estimate.** The two ways keep different pairs. If
+you run both and report the one that you like better, the outcomes have chosen the pairs after all,
+and the interval and gammas overstate the evidence.
+
 ## Input
 A UTF-8 CSV file with a header and a row for each child, or `-` for standard input.
 
@@ -52,6 +74,7 @@ bias.
 |-|-|
 | `--max-gap SD` | How far apart balanced averages may be: 0 to 0.25 standard deviations, 0.1 by default |
 | `--min-pairs N` | The fewest pairs to draw a conclusion from: at least 6, and 30 by default |
+| `--aim` | Tightens by dropping the pairs that cause the imbalance, and again after leaving out blank outcomes |
 | `--pairs FILE` | Writes each participant, with their match or why they have none. It has no outcomes |
 
 `--pairs` replaces a file only if it's empty or begins with the header of a list of pairs, and never
@@ -75,39 +98,57 @@ and 3 if output couldn't be written.
    bound on the permutational t-test, two-sided at 5%, with a normal approximation. The report calls
    them rough if fewer than 30 pairs have outcomes that differ.
 
+With `--aim`, each round of step 4 does this instead:
+1. Take the unbalanced measure with the widest gap between averages, or the first of equals.
+2. Take the first test that it fails: averages, spreads, the ranks' averages, the ranks' spreads.
+3. Score each paired child by their value or rank, or for spreads by its squared distance from their
+   own group's average. A pair's lean is the score of its child in the group with the higher total,
+   less the other child's.
+4. Drop the pairs with the greatest lean, and among equals the farthest: a hundredth of the first
+   round's pairs, rounded up, but leaving `--min-pairs`.
+
+Pairs with a blank outcome are left out of the estimate, which can upset the balance. `--aim` then
+tightens the rest again by the same steps, and shows those rounds in a second table. That only
+chooses pairs for the estimate: they're all still `paired` in the pairs file.
+
 The interval allows for chance only, and not for the small gaps that balance permits. With many
 thousands of pairs those matter more than chance does, so lower `--max-gap`. Nor does it allow for
 what a blank category hides.
 
 A million children at 1,000 schools take about 10 seconds and 500 MB. With several number columns,
 time can grow up to the square of a school's size: 100,000 children at one school take about 10
-seconds with four.
+seconds with four. `--aim` can take a hundred rounds, twice over: 100,000 children at 200 schools,
+with nine columns, take up to about 5 seconds.
 
 ## What's proved
-These hold of what the analysis returns, on every run that finishes. The numbers are the rules in
-NOTES.md.
+These hold of what the analysis returns, on every run that finishes, with or without `--aim`. The
+numbers are the rules in NOTES.md.
 - **One pair each (1).** No id is in two pairs, and no id is in the roster twice.
 - **Close pairs (2).** Each pair is a participant and a nonparticipant at one school, whose log odds
   are within 0.2 once they're standardized over all the children, in floats. That those log odds are
   the regression's best fit is only tested.
 - **Everyone is counted (3).** Every participant's id is in a pair or listed as unmatched, just once,
   and the two counts add up. The reason that's listed is only tested.
-- **Outcomes choose no pair (4).** The outcome's column has no other use, and for the same children
-  in the same order, the matching is the same whatever their outcomes are.
-- **Balance (5).** There's an estimate exactly when there are enough pairs and every measure is
-  balanced, both with and without the pairs that lack an outcome. The verdict follows step 3's
-  formula on the paired children's own cells, as read to six places, and on their ranks, with no
-  more rounding. No column or category lacks a measure.
+- **Outcomes choose no pair (4, 10).** The outcome's column has no other use, and for the same
+  children in the same order, the matching is the same whatever their outcomes are, and whichever
+  are blank. The pairs selected for the estimate depend on which are blank, but not on their values.
+- **The selected pairs (11).** They're pairs of the matching, and none is used twice. They're all
+  those that have both outcomes, or with `--aim`, what's left when those are tightened again.
+- **Balance (5, 11).** There's an estimate exactly when there are enough pairs and every measure is
+  balanced, both in the matching and among the selected pairs. The verdict follows step 3's formula
+  on the paired children's own cells, as read to six places, and on their ranks, with no more
+  rounding. No column or category lacks a measure.
 - **Nothing leaks (5).** Whatever the reason for withholding, the report's text is the same for any
   values of the outcomes. It can depend on which of them are blank.
 - **The estimate is of those pairs.** The averages, difference, interval and gammas are worked out
-  from just the pairs that have both outcomes and were found balanced, and the difference is the
-  average within them. The other formulas, and the plain comparison, are only tested.
+  from just the selected pairs, and the difference is the average within them. The other formulas,
+  and the plain comparison, are only tested.
 - **Close shares.** Among those pairs, the groups' shares in any category differ by at most half of
   `--max-gap`: 5 points at 0.1.
-- **Tightening (6).** Each round drops a twentieth of the first round's pairs, rounded up, but leaves
-  `--min-pairs`. It stops at the first round that's balanced or has no pair to spare, and keeps that
-  round's pairs. That the ones it drops are the farthest is only tested.
+- **Tightening (6).** Each round drops a twentieth of the first round's pairs, or with `--aim` a
+  hundredth, rounded up, but leaves `--min-pairs`. It stops at the first round that's balanced or has
+  no pair to spare, and keeps that round's pairs. The same goes for tightening again. That the ones
+  it drops are the farthest, or lean most, is only tested.
 - **Hidden bias (7).** A report with an estimate ends with that estimate's section on hidden bias.
   What the section says is only tested.
 - **Blank numbers (8).** Nobody with a blank background number is on either side of a pair, and
@@ -127,6 +168,8 @@ outcomes, and compare the command's output with a plain reading that shares none
   the order of the rows makes no difference. Refusing a number column that's too small to read.
 - The likelihoods, against known odds and the equations of the best fit.
 - That the closest pairs are made first and none is missed, against a plain search.
+- Which pairs `--aim` drops, in both tightenings, against a plain reading in whole numbers. That it
+  rescues small studies, and doesn't give an effect to a club that does nothing.
 - That whatever stray values there are, neither group behind an estimate tends to start higher.
 - That scores which are blank at random don't give an effect to a club that does nothing.
 - The interval, gammas and plain comparison, against their definitions and studies with a known

@@ -12,6 +12,7 @@ import ./printed { Printed }
 
 const club: [u8] = embed "../examples/club.csv"
 const club_report: [u8] = embed "../examples/club.txt"
+const small_club: [u8] = embed "../examples/small_club.csv"
 const club_columns = "-n prior_score -n absences -c grade -c lunch"
 
 const tiny = "id,school,joined,prior,outcome\na,Oak,yes,1,5\nb,Oak,no,1,3\n"
@@ -691,7 +692,7 @@ fn dropped_in(pairs_name: Str) -> List<Text> {
 
 test "--aim rescues a study that dropping the farthest pairs loses" with scenarios {
   with_tool(() => {
-    small = case_file("small.csv")
+    small = small_club.utf8_lossy()
     expect_report(small, small_options, "small_unaimed.txt", 1)
     expect_report(small, "{small_options} --aim --pairs pairs.csv", "small.txt", 0)
     expect dropped_in("pairs.csv") == ["p1", "p10"]
@@ -699,7 +700,7 @@ test "--aim rescues a study that dropping the farthest pairs loses" with scenari
 }
 
 test "--aim tightens again after blank outcomes, and writes the same pairs" with scenarios {
-  small = case_file("small.csv")
+  small = small_club.utf8_lossy()
   blanks = small
     .replace("p4,Oak,yes,61.3,free,61", "p4,Oak,yes,61.3,free,")
     .replace("n28,Oak,no,57.8,free,54", "n28,Oak,no,57.8,free,")
