@@ -1,7 +1,9 @@
 # Notes
 
 ## Open questions about the spec
-None.
+- Should `--unmatched` show outcomes when the estimate is withheld? Its ticket makes no exception,
+  but rule 5 forbids it, and wasn't lifted. So the outcome's row is then all `-`, whatever the reason
+  for withholding. The other rows are shown as usual.
 
 ## Rules that must always hold
 1. No child appears in two pairs.
@@ -19,6 +21,10 @@ None.
     the pairs file.
 11. An estimate uses only pairs listed as `paired`, and those that it uses are enough, and balanced
     among themselves.
+12. Each participant is in just one of the two groups that `--unmatched` compares, the one that their
+    status in the pairs file gives, and no nonparticipant is in either.
+13. `--unmatched` adds its section, and changes nothing else in the report, nor the pairs file or the
+    exit code.
 
 ## Other rules
 - "Balanced" means that for every background measure, the paired groups' averages are at most 0.1
@@ -37,6 +43,11 @@ None.
 - The "widest gap" in a table of rounds is of all the measures, so it needn't be the one aimed at.
 - The second table of rounds, and the wording about restoring balance, appear only if tightening
   again drops a pair. It drops none unless more than `--min-pairs` pairs have both outcomes.
+- The section that `--unmatched` adds comes right after Backgrounds, before any second table of
+  rounds. Its figures are written as in Backgrounds, and the larger in size of a row's two averages
+  decides how many places both get. The outcome has no "is blank" row.
+- The outcome's gap in that section is between participants, and isn't an effect. So the hidden bias
+  of rule 7 is of the estimate alone.
 - The test is approximate. If fewer than 30 pairs have outcomes that differ, the report warns that
   it's rough, but may still say that it's beyond chance.
 - Spaces around a cell are dropped. Apart from `joined`, case matters, so "Oak" and "oak" are two
