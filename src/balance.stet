@@ -98,13 +98,23 @@ fn Scaled.spreads_differ(self) -> Bool {
     or @second_variance.compare(@first_variance.mul_int(2)) > 0
 }
 
-// How two groups compare on one measure.
-pub data Comparison {
-  participant_average: F64?,  // An average is none if the whole group's cells are blank.
-  nonparticipant_average: F64?,
+// What the report shows of two groups on one measure.
+pub data Figures {
+  first_average: F64?,  // An average is none if the whole group's cells are blank.
+  second_average: F64?,
   gap: F64?,  // In standard deviations. It's infinite if the groups differ and neither varies.
-  verdict: Verdict,
 }
+
+fn figures_from(first: Sums, second: Sums, scaled: Scaled) -> Figures {
+  Figures {
+    first_average: first.average(),
+    second_average: second.average(),
+    gap: if first.count == 0 or second.count == 0 { none } else { scaled.standardized_gap() },
+  }
+}
+
+// How participants, who come first, compare with nonparticipants on one measure.
+pub data Comparison { figures: Figures, verdict: Verdict }
 
 fn compare(a: [Number], b: [Number], limit: GapLimit, compares_spreads: Bool) -> Comparison {
   claim (result.verdict is :balanced) == are_alike(a, b, limit, compares_spreads)
@@ -132,12 +142,7 @@ fn compare_sums(first: Sums, second: Sums, limit: GapLimit, compares_spreads: Bo
     :balanced
   }
 
-  Comparison {
-    participant_average: first.average(),
-    nonparticipant_average: second.average(),
-    gap: if verdict is :no_values { none } else { scaled.standardized_gap() },
-    verdict,
-  }
+  Comparison { figures: figures_from(first, second, scaled), verdict }
 }
 
 fn Sums.average(self) -> F64? {

@@ -5,9 +5,7 @@ fn verdict_of(a: [Number], b: [Number], limit: GapLimit = 0.1) -> Verdict {
 test "a gap of exactly the limit is balanced, and a millionth more isn't" {
   // Each group has a standard deviation of 1.
   expect compare([0.1, 2.1], [0, 2], 0.1, true) == Comparison {
-    participant_average: 1.1,
-    nonparticipant_average: 1.0,
-    gap: 0.1,
+    figures: Figures { first_average: 1.1, second_average: 1.0, gap: 0.1 },
     verdict: :balanced,
   }
 
@@ -22,9 +20,9 @@ test "groups with one average and very different spreads aren't balanced" {
 }
 
 test "groups that don't vary are balanced only if they're equal" {
-  expect compare([0.1, 0.1, 0.1], [0.1], 0, true).gap == 0.0
+  expect compare([0.1, 0.1, 0.1], [0.1], 0, true).figures.gap == 0.0
   expect verdict_of([0.1, 0.1, 0.1], [0.1], limit: 0) == :balanced
-  expect compare([1, 1], [2, 2], 0.25, true).gap == -F64.infinity()
+  expect compare([1, 1], [2, 2], 0.25, true).figures.gap == -F64.infinity()
   expect verdict_of([1, 1], [2, 2], limit: 0.25) == :averages_differ
 }
 
@@ -75,7 +73,7 @@ test "the gap and the verdict follow the textbook formula" (
   gap = (average - other_average) / ((variance + other_variance) / 2.0).sqrt()
 
   comparison = compare(a.map(value => Number(value)), b.map(value => Number(value)), limit, false)
-  expect comparison.gap is some(shown) and shown.is_near(gap, 1e-9)
+  expect comparison.figures.gap is some(shown) and shown.is_near(gap, 1e-9)
   if not gap.abs().is_near(F64(limit), 1e-9) {
     expect (comparison.verdict is :balanced) == (gap.abs() < F64(limit))
   }

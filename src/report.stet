@@ -1,7 +1,7 @@
 // The report that the command prints.
 import unicode
 import ./analysis { Analysis, Estimate }
-import ./balance { Comparison, Verdict }
+import ./balance { Figures, Verdict }
 import ./effect { Effect }
 import ./matching { Check, Matching, Standard }
 import ./roster { Roster }
@@ -77,7 +77,7 @@ fn table_of_rounds(title: Str, roster: Roster, matched: Matching, rounds: [Check
 fn widest_gap(roster: Roster, matched: Matching, round: Check) -> List<Text> {
   var widest = 0.0, cells = List<Text>()
   for at, comparison in round.comparisons {
-    if comparison.gap is some(gap) and gap.abs() > widest {
+    if comparison.figures.gap is some(gap) and gap.abs() > widest {
       widest = gap.abs()
       cells = [fixed(widest, 3), matched.measures[at].label(roster)]
     }
@@ -114,18 +114,18 @@ fn backgrounds(roster: Roster, matched: Matching) -> Text {
   ]
 
   for at, measure in matched.measures {
-    before = matched.before[at]
+    before = matched.before[at].figures
     after = matched.last_round().comparisons[at]
     style: Style = if measure is :number(_) {
-      :plain(places_for(max(largest_average(before), largest_average(after))))
+      :plain(places_for(max(largest_average(before), largest_average(after.figures))))
     } else {
       :percent
     }
 
     rows.push(
       [measure.label(roster)]
-        + comparison_cells(before, style)
-        + comparison_cells(after, style)
+        + figure_cells(before, style)
+        + figure_cells(after.figures, style)
         + [Text(verdict_words(after.verdict))]
     )
   }
@@ -136,18 +136,15 @@ fn backgrounds(roster: Roster, matched: Matching) -> Text {
 // How one measure's averages are written.
 type Style = percent | plain(places: Int)
 
-fn largest_average(comparison: Comparison) -> F64 {
-  max(
-    (comparison.participant_average else 0.0).abs(),
-    (comparison.nonparticipant_average else 0.0).abs(),
-  )
+fn largest_average(figures: Figures) -> F64 {
+  max((figures.first_average else 0.0).abs(), (figures.second_average else 0.0).abs())
 }
 
-fn comparison_cells(comparison: Comparison, style: Style) -> List<Text> {
+fn figure_cells(figures: Figures, style: Style) -> List<Text> {
   [
-    average_cell(comparison.participant_average, style),
-    average_cell(comparison.nonparticipant_average, style),
-    comparison.gap.map(gap => fixed(gap, 3)) else "-",
+    average_cell(figures.first_average, style),
+    average_cell(figures.second_average, style),
+    figures.gap.map(gap => fixed(gap, 3)) else "-",
   ]
 }
 
