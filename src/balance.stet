@@ -105,6 +105,16 @@ pub data Figures {
   gap: F64?,  // In standard deviations. It's infinite if the groups differ and neither varies.
 }
 
+pub fn figures_of(a: [Number], b: [Number]) -> Figures {
+  (first, second) = (Sums(a), Sums(b))
+  figures_from(first, second, Scaled(first, second))
+}
+
+pub fn figures_on(measure: Measure, first: Group, second: Group) -> Figures {
+  (a, b) = (first.sums_on(measure), second.sums_on(measure))
+  figures_from(a, b, Scaled(a, b))
+}
+
 fn figures_from(first: Sums, second: Sums, scaled: Scaled) -> Figures {
   Figures {
     first_average: first.average(),

@@ -5,11 +5,11 @@ import file_details
 import io
 import ./analysis { Analysis }
 import ./balance { GapLimit }
+import ./contrast
 import ./effect
 import ./matching { MinPairs, Standard }
 import ./pair_list
 import ./report
-import ./roster { Roster }
 import ./study { Columns, Problem, Study }
 
 // Pairs participants with similar nonparticipants at the same school, and shows the difference in
@@ -25,6 +25,7 @@ data Options {
   max_gap: GapLimit = 0.1,    // how many standard deviations balanced averages may differ by
   min_pairs: MinPairs = 30,   // the fewest pairs to draw a conclusion from
   aim: Bool,                  // tighten by dropping the pairs that cause the imbalance
+  unmatched: Bool,            // show how the unmatched participants differ from the paired
   pairs: cli.File?,           // write every participant and their match to this CSV file
 } where numbers.size + categories.size > 0, "name a background column, with --number or --category"
 
@@ -44,7 +45,7 @@ Options is cli.Cli {
 claim never uses effect.estimate except [analysis.conclude]
 
 // The report and the pairs file are made from what `analyze` returned, with the same roster.
-claim before report.of_analysis(roster, analyzed, standard) {
+claim before report.of_analysis(roster, analyzed, standard, _) {
   any analysis.analyze(input, used) returned found {
     identical(roster, input.roster) and identical(analyzed, found) and standard == used
   }
@@ -151,16 +152,22 @@ fn check_replaceable(path: Path) {
   }
 }
 
-fn write_results(options: Options, roster: Roster, analyzed: Analysis, standard: Standard) {
+fn write_results(options: Options, input: Study, analyzed: Analysis, standard: Standard) {
   if options.pairs is some(file) {
-    list = pair_list.csv_of(roster.children, analyzed.matching)
+    list = pair_list.csv_of(input.roster.children, analyzed.matching)
 
     // This is left until now, since the pipeline that gave the input may have filled the file.
     check_replaceable(file.path())
     io.save_or_print(file.path(), add => add(list))
   }
 
-  io.write_stdout(report.of_analysis(roster, analyzed, standard))
+  contrasted = if options.unmatched {
+    contrast.of_analysis(input, analyzed, options.outcome)
+  } else {
+    none
+  }
+
+  io.write_stdout(report.of_analysis(input.roster, analyzed, standard, contrasted))
 }
 
 fn main() -> u8 {
@@ -175,7 +182,7 @@ fn main() -> u8 {
 
   analyzed = analysis.analyze(input, standard)
 
-  write_results(options, input.roster, analyzed, standard) catch e {
+  write_results(options, input, analyzed, standard) catch e {
     return match e {
       Overwrite(refusal) => io.report(exit_bad_input, "pairup: {refusal}")
       io.Error(error) => io.report(exit_output_lost, "pairup: output was lost: {error}")

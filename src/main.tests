@@ -699,12 +699,15 @@ test "--aim rescues a study that dropping the farthest pairs loses" with scenari
   })
 }
 
-test "--aim tightens again after blank outcomes, and writes the same pairs" with scenarios {
-  small = small_club.utf8_lossy()
-  blanks = small
+fn small_club_with_blanks() -> Text {
+  small_club.utf8_lossy()
     .replace("p4,Oak,yes,61.3,free,61", "p4,Oak,yes,61.3,free,")
     .replace("n28,Oak,no,57.8,free,54", "n28,Oak,no,57.8,free,")
+}
 
+test "--aim tightens again after blank outcomes, and writes the same pairs" with scenarios {
+  small = small_club.utf8_lossy()
+  blanks = small_club_with_blanks()
   with_tool(() => {
     expect_report(small, "{small_options} --aim --pairs pairs.csv", "small.txt", 0)
     expect_report(blanks, "{small_options} --aim --pairs blanks.csv", "small_blanks.txt", 0)
@@ -824,5 +827,43 @@ test "with --aim, outcomes' values choose no pairs, and blanks change only the e
     expect other.pairs_file == output.pairs_file
     expect other.report.split_text("\n\n").list()[..3]
       == output.report.split_text("\n\n").list()[..3]
+  })
+}
+
+const contrast_title = "Paired and unmatched participants"
+
+test "--unmatched adds its section after Backgrounds, and before a second table of rounds"
+    with scenarios {
+  with_tool(() => {
+    expect_report(case_file("unmatched.csv"), small_options, "unmatched_unasked.txt", 0)
+    expect_report(case_file("unmatched.csv"), "{small_options} --unmatched", "unmatched.txt", 0)
+    aimed = "{small_options} --aim --unmatched"
+    expect_report(small_club_with_blanks(), aimed, "small_blanks_unmatched.txt", 0)
+  })
+}
+
+test "--unmatched allows for an empty group, blank cells and small numbers" with scenarios {
+  options = "-n prior --min-pairs 6 --max-gap 0.25 --unmatched"
+  with_tool(() => {
+    expect_report(case_file("all_paired.csv"), "{options} -c lunch", "all_paired.txt", 0)
+    expect_report(case_file("spring.csv"), "{options} -c lunch --outcome spring", "spring.txt", 0)
+    expect_report(case_file("fractions.csv"), options, "fractions.txt", 0)
+  })
+}
+
+test "--unmatched shows the backgrounds but no outcome, if the estimate is withheld"
+    with scenarios {
+  with_tool(() => {
+    run = run_command("- -n prior --unmatched", input: six_twins + "p7,Elm,yes,30,35\n")
+    expect run.exit_code == 1 and run.stdout.ends_with("""
+      {contrast_title}
+                 paired  unmatched  gap in SD
+        prior     52.50      30.00      3.726
+        outcome       -          -          -
+
+      The effect estimate is withheld
+        There are too few pairs: 6, and 30 are needed.
+
+      """)
   })
 }

@@ -2,19 +2,28 @@
 import unicode
 import ./analysis { Analysis, Estimate }
 import ./balance { Figures, Verdict }
+import ./contrast { Contrast }
 import ./effect { Effect }
 import ./matching { Check, Matching, Standard }
+import ./measure { Measure }
 import ./roster { Roster }
 import ./study { Outcomes, Study }
 import ./unmatched { Reason }
 
-// This is given no outcomes, so it can only show what the analysis has let through.
-pub fn of_analysis(roster: Roster, analyzed: Analysis, standard: Standard) -> Text {
+// This is given no outcomes, so it can only show what the analysis and the contrast have let
+// through.
+pub fn of_analysis(
+  roster: Roster,
+  analyzed: Analysis,
+  standard: Standard,
+  contrasted: Contrast? = none,
+) -> Text {
   // A report that has an estimate ends with that estimate's hidden bias.
   claim if analyzed.finding is :shown(estimate) { result.ends_with(hidden_bias(estimate.effect)) }
 
   of_matching(roster, analyzed.matching, standard)
     + "\n"
+    + paired_and_unmatched(roster, analyzed.matching, contrasted)
     + tightening_again(roster, analyzed)
     + finding(roster, analyzed, standard)
 }
@@ -116,12 +125,7 @@ fn backgrounds(roster: Roster, matched: Matching) -> Text {
   for at, measure in matched.measures {
     before = matched.before[at].figures
     after = matched.last_round().comparisons[at]
-    style: Style = if measure is :number(_) {
-      :plain(places_for(max(largest_average(before), largest_average(after.figures))))
-    } else {
-      :percent
-    }
-
+    style = style_for(measure, max(largest_average(before), largest_average(after.figures)))
     rows.push(
       [measure.label(roster)]
         + figure_cells(before, style)
@@ -133,8 +137,27 @@ fn backgrounds(roster: Roster, matched: Matching) -> Text {
   section("Backgrounds", rows, [:left, :right, :right, :right, :right, :right, :right, :left])
 }
 
+// A section and the blank line after it, or nothing if it wasn't asked for.
+fn paired_and_unmatched(roster: Roster, matched: Matching, contrasted: Contrast?) -> Text {
+  groups = contrasted else return ""
+  var rows: List<List<Text>> = [["", "paired", "unmatched", "gap in SD"]]
+  for at, measure in matched.measures {
+    figures = groups.backgrounds[at]
+    style = style_for(measure, largest_average(figures))
+    rows.push([measure.label(roster)] + figure_cells(figures, style))
+  }
+
+  places = places_for(largest_average(groups.outcome))
+  rows.push([groups.outcome_name] + figure_cells(groups.outcome, :plain(places)))
+  section("Paired and unmatched participants", rows, [:left, :right, :right, :right]) + "\n"
+}
+
 // How one measure's averages are written.
 type Style = percent | plain(places: Int)
+
+fn style_for(measure: Measure, largest: F64) -> Style {
+  if measure is :number(_) { :plain(places_for(largest)) } else { :percent }
+}
 
 fn largest_average(figures: Figures) -> F64 {
   max((figures.first_average else 0.0).abs(), (figures.second_average else 0.0).abs())
