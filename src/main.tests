@@ -8,6 +8,7 @@ import ./drawn { Drawn, Pupil }
 import ./made_up { Row }
 import ./plain { Couple, Ending }
 import ./plain_aim { Target }
+import ./plain_contrast
 import ./printed { Printed }
 
 const club: [u8] = embed "../examples/club.csv"
@@ -435,8 +436,8 @@ test "a column of zeros is accepted, and so is a tiny value among ordinary ones"
   })
 }
 
-fn run_on(sample: Drawn) -> Printed {
-  run = run_command("- {sample.options()} --pairs pairs.csv", input: sample.file())
+fn run_on(sample: Drawn, flags: Str = "") -> Printed {
+  run = run_command("- {sample.options()} --pairs pairs.csv {flags}".trim(), input: sample.file())
   expect run.stderr == ""
   pairs_file = read_file("pairs.csv") else panic("the file was written")
   Printed { exit_code: run.exit_code, report: run.stdout, pairs_file }
@@ -622,11 +623,7 @@ test "the outcome's numbers come from the listed pairs that have both outcomes" 
 test "for each reason to withhold, new values for the outcomes change nothing" with scenarios {
   ending = each(Ending.all.filter(each => each != :shown))
   for_studies_ending(ending, (sample, output) => {
-    pupils = sample.pupils.map(pupil => {
-      Pupil { ..pupil, outcome: pupil.outcome.map(value => 1000.0 - value * value) }
-    })
-
-    expect output.exit_code == 1 and run_on(Drawn { ..sample, pupils }) == output
+    expect output.exit_code == 1 and run_on(with_other_outcomes(sample)) == output
   })
 }
 
@@ -830,8 +827,6 @@ test "with --aim, outcomes' values choose no pairs, and blanks change only the e
   })
 }
 
-const contrast_title = "Paired and unmatched participants"
-
 test "--unmatched adds its section after Backgrounds, and before a second table of rounds"
     with scenarios {
   with_tool(() => {
@@ -856,7 +851,7 @@ test "--unmatched shows the backgrounds but no outcome, if the estimate is withh
   with_tool(() => {
     run = run_command("- -n prior --unmatched", input: six_twins + "p7,Elm,yes,30,35\n")
     expect run.exit_code == 1 and run.stdout.ends_with("""
-      {contrast_title}
+      Paired and unmatched participants
                  paired  unmatched  gap in SD
         prior     52.50      30.00      3.726
         outcome       -          -          -
@@ -865,5 +860,66 @@ test "--unmatched shows the backgrounds but no outcome, if the estimate is withh
         There are too few pairs: 6, and 30 are needed.
 
       """)
+  })
+}
+
+// Returns the output with --unmatched.
+fn expect_plain_contrast(sample: Drawn) -> Printed {
+  output = run_on(sample, "--unmatched")
+  plain_contrast.expect_table(sample, output)
+
+  var sections = output.report.split_text("\n\n").map(section => Text(section))
+  expect sections.remove(3).starts_with(plain_contrast.title)
+  expect Printed { ..output, report: sections.join("\n\n") } == run_on(sample)
+  output
+}
+
+test "--unmatched agrees with a plain reading of the pairs file, and changes nothing else" (
+  seed: u32,
+  is_aimed: Bool,
+) with scenarios {
+  sample = if is_aimed { drawn.aimed(seed) } else { Drawn(seed) }
+  with_tool(() => { _ = expect_plain_contrast(sample) })
+}
+
+test "--unmatched agrees with the plain reading in the smallest studies" with scenarios {
+  with_tool(() => {
+    for seed in 0..100 { _ = expect_plain_contrast(Drawn(seed, size_limit: 8)) }
+  })
+}
+
+test "--unmatched gives both averages the places of the larger, in any unit" with scenarios {
+  unit = each(-0.001, 0.01, 0.1, 1000.0)
+  var sample = drawn.aimed(each(0..10))
+  for edit pupil in sample.pupils {
+    pupil.numbers = pupil.numbers.map(cell => cell.map(value => (value * unit).round_to(6)))
+    pupil.outcome = pupil.outcome.map(value => (value * unit).round_to(6))
+  }
+
+  with_tool(() => { _ = expect_plain_contrast(sample) })
+}
+
+fn with_other_outcomes(sample: Drawn) -> Drawn {
+  pupils = sample.pupils.map(pupil => {
+    Pupil { ..pupil, outcome: pupil.outcome.map(value => 1000.0 - value * value) }
+  })
+
+  Drawn { ..sample, pupils }
+}
+
+test "for each reason to withhold, --unmatched shows nothing of the outcomes' values"
+    with scenarios {
+  for_studies_ending(each(Ending.all.filter(each => each != :shown)), (sample, _) => {
+    expect run_on(with_other_outcomes(sample), "--unmatched") == expect_plain_contrast(sample)
+  })
+}
+
+test "--unmatched shows nothing of the outcomes' values if tightening again fails" with scenarios {
+  options = "- -n prior -c lunch --min-pairs 8 --aim --unmatched"
+  blanks = small_club_with_blanks()
+  with_tool(() => {
+    run = run_command(options, input: blanks)
+    expect run.exit_code == 1 and run.stdout.contains("Aimed tightening again")
+    expect run_command(options, input: blanks.replace(",62\n", ",99\n")) == run
   })
 }
