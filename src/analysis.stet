@@ -212,7 +212,7 @@ spec fn may_be_shown(
     and matching.is_balanced(selected, children, matched.measures, standard.max_gap)
 }
 
-spec fn outcome_at(children: [Child], outcomes: Outcomes, at: Size) -> Number? {
+pub spec fn outcome_at(children: [Child], outcomes: Outcomes, at: Size) -> Number? {
   if at < children.size { outcomes.get(children[at].id) } else { none }
 }
 

@@ -105,12 +105,35 @@ pub data Figures {
   gap: F64?,  // In standard deviations. It's infinite if the groups differ and neither varies.
 }
 
+spec fn is_average_of(average: F64?, group: [Number]) -> Bool {
+  value = average else return group.size == 0
+  group.size > 0
+    and i128.of(total(group)) is some(sum)
+    and Size.of(group.size) is some(count)
+    and identical(value, F64(sum) / F64(count) / 1e6)
+}
+
+// Each average is of just that group's cells, and there's a gap only if both groups have some.
+pub spec fn are_figures_of(figures: Figures, a: [Number], b: [Number]) -> Bool {
+  is_average_of(figures.first_average, a)
+    and is_average_of(figures.second_average, b)
+    and (figures.gap is none) == (a.size == 0 or b.size == 0)
+}
+
 pub fn figures_of(a: [Number], b: [Number]) -> Figures {
+  claim are_figures_of(result, a, b)
+
   (first, second) = (Sums(a), Sums(b))
   figures_from(first, second, Scaled(first, second))
 }
 
 pub fn figures_on(measure: Measure, first: Group, second: Group) -> Figures {
+  claim are_figures_of(
+    result,
+    cells_of(measure, first.children, first.members),
+    cells_of(measure, second.children, second.members),
+  )
+
   (a, b) = (first.sums_on(measure), second.sums_on(measure))
   figures_from(a, b, Scaled(a, b))
 }
@@ -168,7 +191,7 @@ fn to_float(n: Integer) -> F64 { n.to_float() else panic("a scaled sum is far be
 
 // What the rule compares, straight from the children's cells. It mustn't call `Measure.value` or
 // `values_of`, or a slip there would change the rule too.
-spec fn cells_of(measure: Measure, children: [Child], members: [Size]) -> [Number] {
+pub spec fn cells_of(measure: Measure, children: [Child], members: [Size]) -> [Number] {
   match measure {
     :number(column) => members.filter_map(at => number_at(children, at, column))
     :blank(column) => members.map(at => one_if(number_at(children, at, column) is none))

@@ -2,6 +2,7 @@
 // and so can't change it.
 import ./analysis { Analysis }
 import ./balance { Figures, Group }
+import ./matching { Matching, Standard }
 import ./number { Number }
 import ./study { Study }
 
@@ -13,6 +14,13 @@ pub data Contrast {
 }
 
 pub fn of_analysis(input: Study, analyzed: Analysis, outcome_name: Str) -> Contrast {
+  claim compares_backgrounds(result.backgrounds, input, analyzed.matching)
+  claim if analyzed.finding is :shown(_) {
+    compares_outcomes(result.outcome, input, analyzed.matching)
+  } else {
+    result.outcome is Figures { first_average: none, second_average: none, gap: none }
+  }
+
   matched = analyzed.matching
   paired = Group(input.roster.children, matched.pairs.map(pair => pair.participant))
   left = Group(input.roster.children, matched.unmatched.map(each => each.participant))
@@ -33,4 +41,44 @@ pub fn of_analysis(input: Study, analyzed: Analysis, outcome_name: Str) -> Contr
 
 fn outcomes_of(input: Study, members: [Size]) -> List<Number> {
   members.filter_map(member => input.outcomes.get(input.roster.children[member].id))
+}
+
+// The claims' two groups come from the two lists that the pairs file is written from.
+spec fn paired_in(matched: Matching) -> [Size] { matched.pairs.map(pair => pair.participant) }
+
+spec fn unmatched_in(matched: Matching) -> [Size] {
+  matched.unmatched.map(each => each.participant)
+}
+
+spec fn compares_backgrounds(rows: [Figures], input: Study, matched: Matching) -> Bool {
+  rows.size == matched.measures.size and every at, measure in matched.measures {
+    balance.are_figures_of(
+      rows[at],
+      balance.cells_of(measure, input.roster.children, paired_in(matched)),
+      balance.cells_of(measure, input.roster.children, unmatched_in(matched)),
+    )
+  }
+}
+
+spec fn compares_outcomes(row: Figures, input: Study, matched: Matching) -> Bool {
+  balance.are_figures_of(
+    row,
+    outcome_cells(input, paired_in(matched)),
+    outcome_cells(input, unmatched_in(matched)),
+  )
+}
+
+// The claims' own version of `outcomes_of`, so that a slip in that can't change them.
+spec fn outcome_cells(input: Study, members: [Size]) -> [Number] {
+  members.filter_map(at => analysis.outcome_at(input.roster.children, input.outcomes, at))
+}
+
+// No participant is left out or counted twice, and no nonparticipant is counted at all.
+pub proof fn groups_divide_participants(input: Study, standard: Standard, at: Size) {
+  require at < input.roster.children.size
+
+  claim if analysis.analyze(input, standard) returns analyzed {
+    paired_in(analyzed.matching).count_of(at) + unmatched_in(analyzed.matching).count_of(at)
+      == Int(input.roster.children[at].joined)
+  }
 }

@@ -51,6 +51,19 @@ claim before report.of_analysis(roster, analyzed, standard, _) {
   }
 }
 
+// So are the groups that --unmatched compares, and the report is given no others.
+claim before contrast.of_analysis(given, analyzed, _) {
+  any analysis.analyze(input, _) returned found {
+    identical(given, input) and identical(analyzed, found)
+  }
+}
+
+claim before report.of_analysis(_, _, _, contrasted) {
+  if contrasted is some(groups) {
+    last contrast.of_analysis returned found and identical(groups, found)
+  }
+}
+
 claim before pair_list.csv_of(children, matched) {
   any analysis.analyze(input, _) returned found {
     children == input.roster.children and identical(matched, found.matching)

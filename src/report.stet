@@ -44,6 +44,45 @@ pub proof fn withheld_report_ignores_values(input: Study, other: Outcomes, stand
   analysis.withholding_ignores_values(input, other, standard)
 }
 
+// So it is with --unmatched.
+pub proof fn withheld_contrast_ignores_values(
+  input: Study,
+  other: Outcomes,
+  standard: Standard,
+  name: Str,
+) {
+  require analysis.have_same_blanks(input, other)
+
+  spec changed = Study { ..input, outcomes: other }
+  claim if analysis.analyze(input, standard) returns first
+      and analysis.analyze(changed, standard) returns second
+      and first.finding is not :shown(_)
+      and contrast.of_analysis(input, first, name) returns groups
+      and contrast.of_analysis(changed, second, name) returns other_groups
+      and of_analysis(input.roster, first, standard, groups) returns text
+      and of_analysis(input.roster, second, standard, other_groups) returns other_text {
+    text == other_text
+  }
+
+  analysis.withholding_ignores_values(input, other, standard)
+}
+
+// --unmatched puts one section after the matching's three, and leaves the rest to the letter.
+pub proof fn contrast_is_only_added(
+  roster: Roster,
+  analyzed: Analysis,
+  standard: Standard,
+  groups: Contrast,
+) {
+  claim if of_analysis(roster, analyzed, standard) returns usual
+      and of_analysis(roster, analyzed, standard, groups) returns longer
+      and of_matching(roster, analyzed.matching, standard) returns start
+      and paired_and_unmatched(roster, analyzed.matching, groups) returns added {
+    at = start.size + 1
+    at <= usual.size and longer.bytes == usual.bytes[..at] + added.bytes + usual.bytes[at..]
+  }
+}
+
 fn of_matching(roster: Roster, matched: Matching, standard: Standard) -> Text {
   [
     tightening(roster, matched, standard),
