@@ -388,7 +388,9 @@ proof fn likeness_ignores_order(
   claim are_alike(a, b, limit, false) == are_alike(new_a, new_b, limit, false)
   claim are_alike(a, b, limit, true) == are_alike(new_a, new_b, limit, true)
 
+  // The rule sees a group only through its size and these sums.
   prove total(a) == total(new_a) and total(b) == total(new_b)
+  // The spreads need the squares too.
   prove total_of_squares(a) == total_of_squares(new_a)
     and total_of_squares(b) == total_of_squares(new_b)
 }
