@@ -25,6 +25,38 @@ A gamma near 1 means a fragile result. To see an estimate withheld, and to get t
 
     tmp/main examples/club.csv -n prior_score -c lunch --max-gap 0 --min-pairs 140 --pairs tmp/pairs.csv
 
+## Who went unmatched
+The estimate speaks only for paired participants. `--unmatched` adds a section, after Backgrounds,
+that shows how the others differ from them:
+
+    tmp/main examples/club.csv -n prior_score -n absences -c grade -c lunch --unmatched
+
+    Paired and unmatched participants
+                         paired  unmatched  gap in SD
+      prior_score         58.91      41.84      1.740
+      absences             3.94       3.97     -0.006
+      absences is blank    0.0%       9.4%     -0.455
+      grade = 4           32.9%      34.4%     -0.032
+      grade = 5           33.6%      37.5%     -0.082
+      grade = 6           33.6%      28.1%      0.118
+      lunch = free        47.3%      87.5%     -0.950
+      lunch = paid        52.7%      12.5%      0.950
+      outcome             61.18      43.25      1.695
+
+Here the unmatched began 17 points lower, and far more of them have free lunches. So the estimate
+says little about what the club does for the children who start furthest behind.
+
+- The groups are those that the Participants section counts. "Unmatched" covers every reason. A
+  participant whose pair is left out of the estimate is still "paired", so the paired average here
+  can differ from the one under Outcome.
+- An average is of the group's cells that aren't blank.
+- The gap is paired less unmatched, over √(the mean of these two groups' variances), so it's positive
+  if the paired are higher. It's `Infinity` or `-Infinity` if they differ and neither varies. It has
+  no verdict and plays no part in balance, and with few children in a group it may well be chance.
+- **The outcome's gap isn't an effect of the club,** since both groups joined it.
+- A figure that can't be given is `-`, and so is a gap that needs it. If the estimate is withheld, so
+  is the outcome's row, which is then all `-`.
+
 ## Aiming the tightening
 Tightening drops the farthest pairs, which often aren't the ones that cause a gap, so a club of
 ordinary size may get no estimate. `--aim` drops the pairs that do cause it. This made-up study is
@@ -75,6 +107,7 @@ bias.
 | `--max-gap SD` | How far apart balanced averages may be: 0 to 0.25 standard deviations, 0.1 by default |
 | `--min-pairs N` | The fewest pairs to draw a conclusion from: at least 6, and 30 by default |
 | `--aim` | Tightens by dropping the pairs that cause the imbalance, and again after leaving out blank outcomes |
+| `--unmatched` | Adds a section that compares the unmatched participants with the paired |
 | `--pairs FILE` | Writes each participant, with their match or why they have none. It has no outcomes |
 
 `--pairs` replaces a file only if it's empty or begins with the header of a list of pairs, and never
@@ -139,7 +172,7 @@ numbers are the rules in NOTES.md.
   on the paired children's own cells, as read to six places, and on their ranks, with no more
   rounding. No column or category lacks a measure.
 - **Nothing leaks (5).** Whatever the reason for withholding, the report's text is the same for any
-  values of the outcomes. It can depend on which of them are blank.
+  values of the outcomes, with or without `--unmatched`. It can depend on which of them are blank.
 - **The estimate is of those pairs.** The averages, difference, interval and gammas are worked out
   from just the selected pairs, and the difference is the average within them. The other formulas,
   and the plain comparison, are only tested.
@@ -153,12 +186,20 @@ numbers are the rules in NOTES.md.
   What the section says is only tested.
 - **Blank numbers (8).** Nobody with a blank background number is on either side of a pair, and
   every such participant is listed as unmatched.
+- **Paired and unmatched (12).** The groups that `--unmatched` compares are the participants in the
+  matching's pairs and those listed as unmatched. Each participant is in just one, once, and no
+  nonparticipant is in either. Each average is of that group's cells that aren't blank, and the
+  outcome has none if the estimate is withheld. The gaps' values, and how the figures are written,
+  are only tested.
+- **One more section (13).** For one analysis, the report with `--unmatched` is the report without
+  it, with that section put in after Backgrounds. That the flag leaves the analysis, the pairs file
+  and the exit code alone is only tested.
 
-The command is proved to pass that same analysis and roster to the code that writes the report and
-the pairs file. It's also proved to write only to a path that has passed the check on `--pairs`, and
-to print no report if that check fails (9). Which files the check refuses is only tested, and it
-can't see a change that another program makes in the instant before the write. The proofs assume the
-claims of Stet's own libraries.
+The command is proved to pass that same analysis and roster to the code that compares the unmatched,
+and that writes the report and the pairs file. It's also proved to write only to a path that has
+passed the check on `--pairs`, and to print no report if that check fails (9). Which files the check
+refuses is only tested, and it can't see a change that another program makes in the instant before
+the write. The proofs assume the claims of Stet's own libraries.
 
 ## What's only tested
 Many of these tests draw small studies, with up to four background columns, blank cells and blank
@@ -174,6 +215,8 @@ outcomes, and compare the command's output with a plain reading that shares none
 - That scores which are blank at random don't give an effect to a club that does nothing.
 - The interval, gammas and plain comparison, against their definitions and studies with a known
   effect. The warning that they're rough, against an exact test on yes-or-no outcomes.
+- Each row that `--unmatched` prints, against the statuses in the pairs file, and that the flag
+  changes nothing else.
 - What `--pairs` may replace, with drawn contents, and with real links, pipes and redirections.
 - The exit code, and the text of the report and the pairs file. That includes the reason for
   withholding, each unmatched participant's reason, and that the two agree on the count for each.
