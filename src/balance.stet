@@ -390,6 +390,7 @@ proof fn likeness_ignores_order(
 
   // The rule sees a group only through its size and these sums.
   prove total(a) == total(new_a) and total(b) == total(new_b)
+
   // The spreads need the squares too.
   prove total_of_squares(a) == total_of_squares(new_a)
     and total_of_squares(b) == total_of_squares(new_b)
