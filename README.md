@@ -154,52 +154,59 @@ seconds with four. `--aim` can take a hundred rounds, twice over: 100,000 childr
 with nine columns, take up to about 5 seconds.
 
 ## What's proved
-These hold of what the analysis returns, on every run that finishes, with or without `--aim`. The
-numbers are the rules in NOTES.md.
-- **One pair each (1).** No id is in two pairs, and no id is in the roster twice.
+These hold on every run that finishes, with or without `--aim`. The numbers are the rules in NOTES.md.
+
+They're about the children and options as they were read, and about the results before they're
+written out. **Reading the file and the options is only tested. So are the exit code and the text of
+the report and the pairs file,** except where a rule below speaks of the report.
+
+Who is paired:
+- **One pair each (1).** No two children have the same id, and no child is in two pairs.
 - **Close pairs (2).** Each pair is a participant and a nonparticipant at one school, whose log odds
-  are within 0.2 once they're standardized over all the children, in floats. That those log odds are
-  the regression's best fit is only tested.
-- **Everyone is counted (3).** Every participant's id is in a pair or listed as unmatched, just once,
-  and the two counts add up. The reason that's listed is only tested.
-- **Outcomes choose no pair (4, 10).** The outcome's column has no other use, and for the same
-  children in the same order, the matching is the same whatever their outcomes are, and whichever
-  are blank. The pairs selected for the estimate depend on which are blank, but not on their values.
-- **The selected pairs (11).** They're pairs of the matching, and none is used twice. They're all
-  those that have both outcomes, or with `--aim`, what's left when those are tightened again.
-- **Balance (5, 11).** There's an estimate exactly when there are enough pairs and every measure is
-  balanced, both in the matching and among the selected pairs. The verdict follows step 3's formula
-  on the paired children's own cells, as read to six places, and on their ranks, with no more
-  rounding. No column or category lacks a measure.
-- **Nothing leaks (5).** Whatever the reason for withholding, the report's text is the same for any
-  values of the outcomes, with or without `--unmatched`. It can depend on which of them are blank.
-- **The estimate is of those pairs.** The averages, difference, interval and gammas are worked out
-  from just the selected pairs, and the difference is the average within them. The other formulas,
-  and the plain comparison, are only tested.
-- **Close shares.** Among those pairs, the groups' shares in any category differ by at most half of
-  `--max-gap`: 5 points at 0.1.
+  of joining are within 0.2 standard deviations, in floating-point arithmetic. That the log odds are
+  right, that the closest pairs are made first and that no pair is missed are only tested. REVIEWS.md
+  has cases where a tie goes the wrong way, and where a pair is missed.
+- **Everyone is counted (3).** Every participant is either in a pair or listed as unmatched, just
+  once, and the two counts add up. The reason that's listed is only tested.
+- **Blank numbers (8).** Nobody with a blank background number is in a pair, and every such
+  participant is listed as unmatched.
+- **Outcomes choose no pair (4, 10).** The outcome's column has no other use. For the same children
+  in the same order, the pairs are the same whatever the outcomes are, and whichever are blank. That
+  the order makes no difference, as when a file is sorted by outcome, is only tested.
 - **Tightening (6).** Each round drops a twentieth of the first round's pairs, or with `--aim` a
   hundredth, rounded up, but leaves `--min-pairs`. It stops at the first round that's balanced or has
   no pair to spare, and keeps that round's pairs. The same goes for tightening again. That the ones
   it drops are the farthest, or lean most, is only tested.
+
+The estimate:
+- **Which pairs it uses (10, 11).** It uses the pairs that have both outcomes, each once, or with
+  `--aim`, what's left when those are tightened again. So a blank outcome can change which are used,
+  but an outcome's value can't.
+- **Only if balanced (5, 11).** There's an estimate exactly when the pairs are enough and balanced,
+  and so are the ones that it would use. Balance is step 3 of the method, for every background column
+  and category. It's worked out exactly, from the paired children's cells as read to six places.
+- **Close shares.** In the pairs that it uses, the two groups' shares in any category differ by at
+  most half of `--max-gap`: 5 percentage points at 0.1.
+- **The difference.** It's the average difference within those pairs. The two averages, the interval
+  and the gammas come from just those pairs too, but their formulas are only tested. So is the plain
+  comparison.
+
+The report and the pairs file, which are both made from these same results:
+- **A withheld report hides the outcomes (5).** Its text is the same whatever their values are, with
+  or without `--unmatched`. It can depend on which of them are blank.
 - **Hidden bias (7).** A report with an estimate ends with that estimate's section on hidden bias.
   What the section says is only tested.
-- **Blank numbers (8).** Nobody with a blank background number is on either side of a pair, and
-  every such participant is listed as unmatched.
-- **Paired and unmatched (12).** The groups that `--unmatched` compares are the participants in the
-  matching's pairs and those listed as unmatched. Each participant is in just one, once, and no
-  nonparticipant is in either. Each average is of that group's cells that aren't blank, and the
-  outcome has none if the estimate is withheld. The gaps' values, and how the figures are written,
-  are only tested.
-- **One more section (13).** For one analysis, the report with `--unmatched` is the report without
-  it, with that section put in after Backgrounds. That the flag leaves the analysis, the pairs file
-  and the exit code alone is only tested.
+- **Paired and unmatched (12).** Each participant is in just one of the two groups that `--unmatched`
+  compares, once, and no nonparticipant is in either. They're the paired and the unmatched of rule 3.
+  Each average is of that group's cells that aren't blank. The gaps are only tested.
+- **One more section (13).** Given the same results, the report with `--unmatched` is the report
+  without it, with that section put in after Backgrounds. That the flag doesn't change the results or
+  the pairs file is only tested.
+- **`--pairs` is checked first (9).** No file is written unless it has passed a check, and no report
+  is printed if the check fails. That the check refuses the right files, and so keeps your data safe,
+  is only tested. It can't see a change that another program makes just before the write.
 
-The command is proved to pass that same analysis and roster to the code that compares the unmatched,
-and that writes the report and the pairs file. It's also proved to write only to a path that has
-passed the check on `--pairs`, and to print no report if that check fails (9). Which files the check
-refuses is only tested, and it can't see a change that another program makes in the instant before
-the write. The proofs assume the claims of Stet's own libraries.
+The proofs assume the claims of Stet's own libraries.
 
 ## What's only tested
 Many of these tests draw small studies, with up to four background columns, blank cells and blank
