@@ -67,3 +67,81 @@ called balanced. About 5 should show an effect beyond chance.
 - `--pairs` on the input, links, descriptors, pipes and folders, and a full or closed output.
 - Speed: a million children at 1,000 schools took 7 s and 460 MB. 100,000 at one school took 12 s
   with four numbers, and 26 s with one number and a column of 4,000 categories.
+
+## 2027-01-07, a second look, at cf3dd28
+Three more bugs, of which the first can mislead a funder. None was seen to break rules 1 to 13. The
+code hasn't changed since the review above, so its bugs and questions still stand.
+
+### Bugs
+**3. With a category of many values, `--aim` gives an effect to a club that does nothing.**
+
+Here a child's area and prior score affect both joining and the outcome, and both are named.
+
+    cat > tmp/area.py <<'END'
+    import math, random, sys
+    r = random.Random(int(sys.argv[1])); q = [r.gauss(0, 10) for _ in range(300)]
+    print("id,school,joined,prior,area,outcome")
+    for i in range(3000):
+        a, x = r.randrange(300), r.gauss(0, 10)
+        joined = r.random() < 1 / (1 + math.exp(0.8 + q[a] / 10 + x / 20))
+        outcome = round(50 + q[a] + x / 2 + r.gauss(0, 5))
+        print(i, i % 10, int(joined), round(50 + x), a, outcome, sep=",")
+    END
+    python3 tmp/area.py 3 | tmp/main - -n prior -c area --aim
+
+- Right: an effect beyond chance for about 5 seeds in 100, or else no estimate, or a warning.
+  README.md says that `--aim` "doesn't give an effect to a club that does nothing". It warns of the
+  gaps that balance permits only "with many thousands of pairs", and these have about 700.
+- Seen: all 300 areas are `balanced`, and the difference is -1.45 (-2.22 to -0.68), up to a gamma of
+  1.18. Of seeds 1 to 100, **89 show an effect with `--aim`, and 7 without**. Gammas reach 1.49.
+- Like studies with 120 areas gave 48 with `--aim` and 8 without. With 600 children they were fine.
+- Some need no `--aim`: 35 in 100 if each of the 300 is within one school, as a class is, and 92 with
+  9,000 children in 1,500 areas.
+- Nothing suggests that the program strays from README.md's method, so a cure may need the owner.
+
+**4. Two categories of many values take over a minute together, and a second each.**
+
+    python3 -c 'import random; r = random.Random(1).randrange
+    print("id,school,joined,prior,family,postcode,outcome")
+    for i in range(100000):
+        print(i, i % 200, int(r(10) < 3), r(100), r(60000), r(20000), r(100), sep=",")' > tmp/many.csv
+    time tmp/main tmp/many.csv -n prior -c family -c postcode
+
+- Right: a few seconds. README.md gives about 5 for as many children and schools with nine columns.
+- Seen: 72 s, and 1 s with either `-c` alone. 30,000 children in the same proportions took 10 s.
+- It's rare. With 2,000 postcodes, 4,000 families, or one postcode for each family, it took 3 s or less.
+
+**5. A file is refused if two columns that aren't used have the same heading.**
+
+    sed '1s/$/,note,note/; 2,$s/$/,,/' examples/club.csv | tmp/main - -n prior_score
+
+- Right: the same report as without them. NOTES.md says that "columns that aren't named are ignored".
+- Seen: "line 1: two columns have the same name", which doesn't say which, and exit code 2. Two blank
+  headings are accepted. It's minor, since nothing wrong is shown.
+
+### Gaps for the owner to decide
+- **Should balance cover columns in combination, or README.md warn that it doesn't?** Say that low
+  scorers with free lunches are sent to the club, that high scorers with paid lunches choose it, and
+  that the score counts half as much toward the outcome for the first group. Of 100 such studies of 600
+  children, where the club does nothing, all were called balanced and 30 showed an effect, with gammas
+  up to 1.82. With score × lunch added as a number column, 9 did.
+- **Should a cell that holds what look like whole rows be warned of?** Add a `note` column to
+  examples/club.csv, with a ditto mark (`"`) on lines 11 and 201. That's valid CSV for one long note,
+  so 190 children vanish, and +5.18 becomes +4.61. The only sign is "120 of 410 children".
+- **Should README.md say that one number column can be slow too?** It says that time can grow with the
+  square of a school's size with several. With one score to four places, and half of the children
+  joining, one school of 125,000 took 4 s, of 250,000 took 19 s, and of 500,000 took 67 s.
+
+### What was tried, and held
+- Studies of 600 and 3,000 children where the club does nothing, 100 of each kind, with and without
+  `--aim`: up to 15 numbers, correlated ones, U-shaped joining, joining that differs by school, 50
+  categories, and skewed or yes-or-no outcomes. At most 11 in 100 showed an effect.
+- 12,000 small studies of extreme, constant and barely differing numbers. None panicked or printed
+  `NaN` or `-0.00`, and no interval contradicted its gamma. Differences agreed with exact sums over the
+  pairs file (not checked after a second tightening). Negating the outcomes changed no pair or gamma.
+- Stray quotes and CRs, ragged and blank rows, a whole study inside a cell, 22 ways to write a number,
+  25 odd options, line numbers in errors, and standard input that was closed or partly read.
+- `--pairs` with 80 runs at once, a write that fails partway, a private file, a dangling link, and
+  ids that differ only by a `'`.
+- Speed with 200 number columns, 200 category columns, a different category for each child, and a
+  column that gives away who joined. Each took under 4 s, for 20,000 or 100,000 children.
