@@ -923,3 +923,21 @@ test "--unmatched shows nothing of the outcomes' values if tightening again fail
     expect run_command(options, input: blanks.replace(",62\n", ",99\n")) == run
   })
 }
+
+// Runs a study that has to be refused, with no report and no pairs file.
+fn expect_refusal(input: Str, options: Str, message: Str) {
+  expect run_command("- {options} --pairs refused.csv", input: input) == refusal(message)
+  expect read_file("refused.csv") is none
+}
+
+test "a category column may have 50 values, counting blank, but not 51" with scenarios {
+  options = each("-c area", "-c area --aim")
+  fifty = case_file("fifty_areas.csv")
+  message = "column area has 51 different values, and a category column may have at most 50. "
+    + "Group the values, or give the column as --school and pair within each"
+
+  with_tool(() => {
+    expect_report(fifty, "-c area --aim", "fifty_areas.txt", 0)
+    expect_refusal(fifty + "c101,Oak,yes,A50,63\nc102,Oak,no, A50 ,65\n", options, message)
+  })
+}
