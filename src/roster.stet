@@ -19,12 +19,22 @@ pub type Roster {
   // No id appears twice, so a position stands for one child, and each child has one position.
   claim @children.all_distinct(child => child.id)
 
+  // Every report is made from a roster, so none rests on a category column of many values.
+  claim have_few_values(@children, @category_names.size)
+
+pub spec fn have_few_values(children: [Child], category_columns: Size) -> Bool {
+  every column in 0..category_columns {
+    Set.of(children.map(child => child.categories.get(column) else "")).size <= 50
+  }
+}
+
 pub fn Roster.new(
   take number_names: List<Text>,
   take category_names: List<Text>,
   take children: List<Child>,
 ) -> Roster {
   proved require children.all_distinct(child => child.id)
+  proved require have_few_values(children, category_names.size)
 
   Roster { number_names, category_names, children }
 }

@@ -95,3 +95,24 @@ test "a number column is refused just when rounding leaves nothing of its values
     expect not is_lost
   }
 }
+
+test "just a category column of over 50 values is refused, whichever children have them" {
+  count = each(1, 50, 51, 52, 120)
+  categories: List<Text> = each(["area", "lunch"], ["lunch", "area"])
+  (joined, prior) = each(("yes", "7"), ("no", "7"), ("no", ""))
+
+  // Each child has a school and an age of their own. Spaces make no new value, but case does.
+  var text: Text = "id,school,joined,prior,age,lunch,area,outcome\n"
+  for id in 0..2 * count {
+    value = id / 2
+    area: Text = if value == 0 { "" } else { "{["a", "A"][value % 2]}{value / 2}" }
+    text += "{id},s{id},{joined},{prior},{id},{id % 50},{" ".repeat(id % 2)}{area},\n"
+  }
+
+  _ = parse(text, Columns { ..columns, numbers: ["prior", "age"], categories }) catch e {
+    expect count > 50 and "{e}".starts_with("column area has {count} different values")
+    return
+  }
+
+  expect count <= 50
+}
