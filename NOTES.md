@@ -25,6 +25,7 @@
     status in the pairs file gives, and no nonparticipant is in either.
 13. `--unmatched` adds its section, and changes nothing else in the report, nor the pairs file or the
     exit code.
+14. No report rests on a category column of more than 50 values.
 
 ## Other rules
 - "Balanced" means that for every background measure, the paired groups' averages are at most 0.1
@@ -56,6 +57,7 @@
 - A `--number` column is refused, with exit code 2, if it has a cell that isn't 0 and all its numbers
   round to 0. The message names it and says to rescale it. A column of true zeros, a tiny value among
   ordinary ones and tiny outcomes are accepted.
+- If several category columns have too many values, the message names the first that was given.
 - One bad cell, blank id or school, or repeated id refuses the whole file, and no row is skipped.
 - A column can have only one use, and columns that aren't named are ignored.
 - A participant with a blank background number has the status `blank_number`. That reason wins over

@@ -89,7 +89,7 @@ A UTF-8 CSV file with a header and a row for each child, or `-` for standard inp
 | `--joined` | `joined` by default | yes or no, y or n, true or false, 1 or 0 |
 | `--outcome` | `outcome` by default | a number, or blank |
 | `-n`, `--number` | a background column, repeatable | a number, or blank |
-| `-c`, `--category` | a background column, repeatable | any text, or blank |
+| `-c`, `--category` | a background column, repeatable | any text, or blank, with at most 50 different values |
 
 Name at least one background column, and only ones that were measured before the club began. Leave a
 missing number blank. A code such as 999 is read as a number and spoils the matching, which the
@@ -101,6 +101,12 @@ rounds to 0, so rescale a column that small.
 A child with a blank in any `--number` column is never paired, so a number column with many blanks
 costs pairs. A blank `--category` cell is a category of its own, and what it hides is still hidden
 bias.
+
+A `--category` column with more than 50 different values is refused. That counts the values of all
+the children, and blank is one. Group the values, or give the column as `--school` and pair within
+each. Number columns and schools have no such limit. **Even under the limit, a rare value is only
+loosely balanced, above all with `--aim`.** With 40 or 50 areas that affected both joining and the
+outcome, 9 to 18 studies in 100 gave an effect to a club that did nothing, where about 5 should.
 
 | Option | Meaning |
 |-|-|
@@ -185,6 +191,8 @@ The estimate:
 - **Only if balanced (5, 11).** There's an estimate exactly when the pairs are enough and balanced,
   and so are the ones that it would use. Balance is step 3 of the method, for every background column
   and category. It's worked out exactly, from the paired children's cells as read to six places.
+- **Few values (14).** No report or estimate rests on a category column of more than 50 values. That
+  a file with no such column isn't refused for one is only tested.
 - **Close shares.** In the pairs that it uses, the two groups' shares in any category differ by at
   most half of `--max-gap`: 5 percentage points at 0.1.
 - **The difference.** It's the average difference within those pairs. The two averages, the interval
@@ -217,7 +225,8 @@ outcomes, and compare the command's output with a plain reading that shares none
 - The likelihoods, against known odds and the equations of the best fit.
 - That the closest pairs are made first and none is missed, against a plain search.
 - Which pairs `--aim` drops, in both tightenings, against a plain reading in whole numbers. That it
-  rescues small studies, and doesn't give an effect to a club that does nothing.
+  rescues small studies, and that with no rare category it doesn't give an effect to a club that does
+  nothing.
 - That whatever stray values there are, neither group behind an estimate tends to start higher.
 - That scores which are blank at random don't give an effect to a club that does nothing.
 - The interval, gammas and plain comparison, against their definitions and studies with a known

@@ -224,7 +224,7 @@ fn values_of(measure: Measure, children: [Child], members: [Size]) -> List<Numbe
 }
 
 // Some of the children, by their positions. Their categories are counted once and for all, since a
-// column can have thousands.
+// column can have dozens.
 pub type Group {
   pub readonly children: [Child],
   pub readonly members: List<Size>,

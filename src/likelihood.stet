@@ -75,7 +75,7 @@ fn Model.improved(self, weights: [F64]) -> List<F64>? {
 }
 
 // Finds x such that `times(x)` is close to `target`, by conjugate gradients. That needs no matrix,
-// so a column with thousands of categories takes little memory. A rough answer only costs Newton's
+// so a study with thousands of measures takes little memory. A rough answer only costs Newton's
 // method another step.
 fn solve(target: [F64], times: fn([F64]) -> List<F64>) -> List<F64> {
   var x = List.filled(target.size, 0.0), residual = copy target, direction = copy target

@@ -20,6 +20,9 @@ pub data Columns {
   categories: List<Text>,
 }
 
+// A rare value is only loosely balanced, and many of them can add up to a false effect.
+const max_category_values = 50
+
 pub type Problem =
   | not_utf8
   | bad_row(line: Int, kind: csv.ErrorKind)
@@ -27,6 +30,7 @@ pub type Problem =
   | column_used_twice(name: Text)
   | bad_cell(line: Int, column: Text, flaw: Flaw)
   | column_too_small(name: Text)
+  | too_many_values(name: Text, count: Size)
 
 pub table Flaw  | message: LogLine {
   blank         | "it can't be blank"
@@ -45,6 +49,11 @@ Problem is Shown {
       :bad_cell(line, column, flaw) => "line {line}, column {column}: {flaw.message}"
       :column_too_small(name) =>
         "every number in column {name} rounds to 0 at six places, so rescale it"
+      :too_many_values(name, count) => {
+        limit: LogLine = "a category column may have at most {max_category_values}"
+        advice: LogLine = "Group the values, or give the column as --school and pair within each"
+        "column {name} has {count} different values, and {limit}. {advice}"
+      }
     }
   }
 }
@@ -179,6 +188,15 @@ fn in_neutral_order(take children: List<Child>) -> List<Child> {
   ordered
 }
 
+fn check_category_values(children: [Child], names: [Text]) {
+  claim if succeeds { roster.have_few_values(children, names.size) }
+
+  for column, name in names {
+    count = Set.of(children.map(child => child.categories[column])).size
+    if count > max_category_values { fail Problem.too_many_values(name, count) }
+  }
+}
+
 pub fn parse(text: Str, columns: Columns) -> Study {
   var reader = csv.named_reader(text, ',')
   reader.rename_columns(name => unicode.trim(name))
@@ -213,6 +231,7 @@ pub fn parse(text: Str, columns: Columns) -> Study {
     }
   }
 
-  roster = Roster(columns.numbers, columns.categories, in_neutral_order(children))
-  Study { roster, outcomes }
+  ordered = in_neutral_order(children)
+  check_category_values(ordered, columns.categories)
+  Study { roster: Roster(columns.numbers, columns.categories, ordered), outcomes }
 }

@@ -4,6 +4,7 @@
 set -eu
 
 # Makes 150,000 children, who are spread evenly over this many schools and kinds of background.
+# A fourth argument is the exit code to expect, in place of 0.
 expect_quick() {
   schools=$1
   kinds=$2
@@ -15,17 +16,20 @@ expect_quick() {
     }
   }' > study.csv
 
-  timeout 40 "$PROGRAM" study.csv "$3" kind > report ||
-    { echo "$schools schools, $kinds kinds, $3: exit code $?"; exit 1; }
+  code=0
+  timeout 40 "$PROGRAM" study.csv "$3" kind > report 2> err || code=$?
+  [ "$code" = "${4:-0}" ] ||
+    { echo "$schools schools, $kinds kinds, $3: exit code $code: $(cat err)"; exit 1; }
 }
 
-for kinds in 1 2 5; do
+for kinds in 1 2 5 50; do
   expect_quick 1 "$kinds" --category
   expect_quick 1 "$kinds" --number
 done
 
-# With this many kinds, each is at just one school, as a classroom is.
+# With this many kinds, each is at just one school, as a classroom is. That's too many for a
+# category.
 for kinds in 1000 10000 30000; do
-  expect_quick 1000 "$kinds" --category
+  expect_quick 1000 "$kinds" --category 2
   expect_quick 1000 "$kinds" --number
 done

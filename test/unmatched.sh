@@ -1,19 +1,19 @@
 #!/bin/sh
-# Runs 100,000 made-up children in 10,000 classrooms through the built program, $PROGRAM, with
-# --unmatched, and checks the outcome's row against the pairs file.
+# Runs 100,000 made-up children in 50 areas, the most allowed, through the built program, $PROGRAM,
+# with --unmatched, and checks the outcome's row against the pairs file.
 set -eu
 
 awk 'BEGIN {
   srand(1)
-  print "id,school,joined,room,outcome"
+  print "id,school,joined,area,outcome"
   for (id = 0; id < 100000; id++) {
-    printf "c%d,s%d,%d,%d,%d\n", id, id % 1000, rand() < 0.4, id % 10000, id % 50 + 10 * rand()
+    printf "c%d,s%d,%d,%d,%d\n", id, id % 1000, rand() < 0.4, id % 50, id % 50 + 10 * rand()
   }
 }' > study.csv
 
-# A run takes a second or two, and would take minutes if each classroom's row read every child.
-timeout 40 "$PROGRAM" study.csv -c room --unmatched --pairs pairs.csv > report
-timeout 40 "$PROGRAM" study.csv -c room --pairs usual.csv > usual
+# A run takes a second or two.
+timeout 40 "$PROGRAM" study.csv -c area --unmatched --pairs pairs.csv > report
+timeout 40 "$PROGRAM" study.csv -c area --pairs usual.csv > usual
 cmp pairs.csv usual.csv
 sed '/^Paired and unmatched participants$/,/^$/d' report | cmp - usual
 
