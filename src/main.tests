@@ -941,3 +941,26 @@ test "a category column may have 50 values, counting blank, but not 51" with sce
     expect_refusal(fifty + "c101,Oak,yes,A50,63\nc102,Oak,no, A50 ,65\n", options, message)
   })
 }
+
+test "two ditto marks don't make the children between them vanish" with scenarios {
+  rows = """
+    id,school,joined,note,prior,outcome
+    a,Oak,yes,moved in May,45,50
+    b,Oak,no,",46,48
+    c,Oak,yes,",57,61
+    d,Oak,no,,60,59
+
+    """
+
+  var noted: Text = ""
+  for at, line in club.utf8_lossy().lines() {
+    note = if at == 0 { "note" } else if at + 1 is 11 | 201 { "\"" } else { "" }
+    noted += "{line},{note}\n"
+  }
+
+  reason = "a cell has a line break and many commas, so a stray quote may have swallowed rows"
+  with_tool(() => {
+    expect_refusal(rows, "-n prior", "line 3: {reason}")
+    expect_refusal(noted, club_columns, "line 11: {reason}")
+  })
+}
