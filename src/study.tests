@@ -116,3 +116,42 @@ test "just a category column of over 50 values is refused, whichever children ha
 
   expect count <= 50
 }
+
+test "two stray quotes never lose a child, whichever cells they're in" {
+  ending = each("\n", "\r\n")
+  cells: List<Text> = ["", "", "Oak", "yes", "1", "free", "2", ""]
+  for first in 0..4 * cells.size {
+    for second in first + 1..4 * cells.size {
+      var rows = List.filled(4, cells)
+      for id, edit row in rows { row[1] = "{id}" }
+      for at in [first, second] { rows[at / cells.size][at % cells.size] = "\"" }
+
+      lines = rows.map(row => row.join(",") + ending)
+      text = "before,id,school,joined,prior,lunch,outcome,after{ending}" + lines.join("")
+      study = parse(text, columns) catch e {
+        expect "{e}".contains("line {first / cells.size + 2}")
+        continue
+      }
+
+      expect study.roster.children.size == rows.size
+    }
+  }
+}
+
+test "a quoted cell is refused just if it has a line break and a row's worth of commas" {
+  commas = ",".repeat(each(0, 5, 6, 7, 20))
+  line_break = each("", "\n", "\r\n")
+  cell = each("{line_break}x{commas}", "{commas}x{line_break}", "x{line_break}\"\"{commas}x")
+  last_cells = each("\"{cell}\",2,", "free,2,\"{cell}\"")
+
+  // The second row begins on line 5.
+  text = "id,school,joined,prior,lunch,outcome,note\n\na,Oak,yes,1,free,2,\"two\nlines\"\n"
+    + "b,\"Oak,\nEast\",no,1,{last_cells}\n"
+  is_suspect = line_break != "" and commas.size >= 6
+  study = parse(text, columns) catch e {
+    expect is_suspect and "{e}".starts_with("line 5:") and "{e}".contains("stray quote")
+    return
+  }
+
+  expect not is_suspect and study.roster.children.size == 2
+}
