@@ -58,6 +58,7 @@
   round to 0. The message names it and says to rescale it. A column of true zeros, a tiny value among
   ordinary ones and tiny outcomes are accepted.
 - If several category columns have too many values, the message names the first that was given.
+- A cell's line break is an LF or a CR LF, even at either end of the cell. A CR alone isn't one.
 - One bad cell, blank id or school, or repeated id refuses the whole file, and no row is skipped.
 - A column can have only one use, and columns that aren't named are ignored.
 - A participant with a blank background number has the status `blank_number`. That reason wins over

@@ -95,6 +95,11 @@ Name at least one background column, and only ones that were measured before the
 missing number blank. A code such as 999 is read as a number and spoils the matching, which the
 report may then mark with `RANKS DIFFER`.
 
+Two stray quotes, such as ditto marks, would make one cell of all the rows between them. So a file is
+refused if a cell, in any column, has a line break and at least as many commas as there are between
+the headings. The message gives the line on which that row begins. Other quoted cells may have commas
+and line breaks.
+
 Numbers are read to six decimal places. A `--number` column is refused if it isn't all 0 but all
 rounds to 0, so rescale a column that small.
 
@@ -222,6 +227,7 @@ outcomes, and compare the command's output with a plain reading that shares none
 - That a run finishes, without a panic, and that large studies of several shapes are quick.
 - Reading the options and the file: that every row becomes one child with that row's cells, and that
   the order of the rows makes no difference. Refusing a number column that's too small to read.
+  That two stray quotes, in any cells below the header, never lose a child.
 - The likelihoods, against known odds and the equations of the best fit.
 - That the closest pairs are made first and none is missed, against a plain search.
 - Which pairs `--aim` drops, in both tightenings, against a plain reading in whole numbers. That it

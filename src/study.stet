@@ -26,6 +26,7 @@ const max_category_values = 50
 pub type Problem =
   | not_utf8
   | bad_row(line: Int, kind: csv.ErrorKind)
+  | swallowed_rows(line: Int)
   | no_such_column(name: Text)
   | column_used_twice(name: Text)
   | bad_cell(line: Int, column: Text, flaw: Flaw)
@@ -44,6 +45,7 @@ Problem is Shown {
     match self {
       :not_utf8 => "the file isn't UTF-8 text"
       :bad_row(line, kind) => "line {line}: {kind.message()}"
+      :swallowed_rows(line) => "line {line}: a cell has a line break and many commas, so a stray quote may have swallowed rows"
       :no_such_column(name) => "there's no column named {name}"
       :column_used_twice(name) => "column {name} is used for two things"
       :bad_cell(line, column, flaw) => "line {line}, column {column}: {flaw.message}"
@@ -96,6 +98,12 @@ fn assign_columns(header: [Text], names: [Text], edit used: List<Size>) -> List<
   var positions = List<Size>()
   for name in names { positions.push(assign_column(header, name, edit used)) }
   positions
+}
+
+// Two stray quotes make one cell of all the rows between them. The cell mustn't be trimmed first,
+// since in the first or last column, its only line break can be at one end.
+fn may_hold_rows(cell: Str, column_count: Int) -> Bool {
+  cell.has('\n') and cell.count(",") >= column_count - 1
 }
 
 pub data Cell { position: Size, text: Text }
@@ -207,6 +215,10 @@ pub fn parse(text: Str, columns: Columns) -> Study {
   while reader.next() {
     invariant children.all_distinct(child => child.id)
     invariant every child in children { ids.has(child.id) }
+
+    if reader.row.any(cell => may_hold_rows(cell, reader.names.size)) {
+      fail Problem.swallowed_rows(reader.line)
+    }
 
     row = reader.row.map(cell => Text(unicode.trim(cell)))
     {

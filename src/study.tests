@@ -117,7 +117,13 @@ test "just a category column of over 50 values is refused, whichever children ha
   expect count <= 50
 }
 
-test "two stray quotes never lose a child, whichever cells they're in" {
+// Returns why the file is refused, or nothing if it isn't.
+fn refusal_of(text: Str) -> Text {
+  _ = parse(text, columns) catch e { return "{e}" }
+  ""
+}
+
+test "two stray quotes are refused, whichever cells they're in" {
   ending = each("\n", "\r\n")
   cells: List<Text> = ["", "", "Oak", "yes", "1", "free", "2", ""]
   for first in 0..4 * cells.size {
@@ -128,12 +134,7 @@ test "two stray quotes never lose a child, whichever cells they're in" {
 
       lines = rows.map(row => row.join(",") + ending)
       text = "before,id,school,joined,prior,lunch,outcome,after{ending}" + lines.join("")
-      study = parse(text, columns) catch e {
-        expect "{e}".contains("line {first / cells.size + 2}")
-        continue
-      }
-
-      expect study.roster.children.size == rows.size
+      expect refusal_of(text).contains("line {first / cells.size + 2}")
     }
   }
 }
