@@ -964,3 +964,25 @@ test "two ditto marks don't make the children between them vanish" with scenario
     expect_refusal(noted, club_columns, "line 11: {reason}")
   })
 }
+
+test "equally close children go by the hash, in either order of options and either unit"
+    with scenarios {
+  (name, options) = each(
+    ("equally_close", "-n prior -c lunch -c sex"),
+    ("equally_close_tenths", "-c sex -c lunch -n prior"),
+  )
+
+  with_tool(() => {
+    input = case_file("{name}.csv")
+    expect_report(input, "{options} --min-pairs 6 --pairs /dev/stdout", "{name}.txt", 0)
+  })
+}
+
+test "the order of the options doesn't decide whether there's an estimate" with scenarios {
+  input = club.utf8_lossy().lines()[..200].join("\n")
+  with_tool(() => {
+    first = run_command("- -n prior_score -c lunch -c grade --pairs first.csv", input: input)
+    second = run_command("- -n prior_score -c grade -c lunch --pairs second.csv", input: input)
+    expect first.exit_code == second.exit_code and read_file("first.csv") == read_file("second.csv")
+  })
+}
