@@ -1,6 +1,9 @@
-import ./drawn { Drawn }
+import random
+import ./drawn { Drawn, Pupil }
 import ./made_up
 import ./plain
+import ./plain_pairing
+import ./study
 
 const usual = Standard { max_gap: 0.1, min_pairs: 30 }
 
@@ -108,4 +111,63 @@ test "pairs are close in log odds, and the first round leaves no two close child
         or (log_odds[each.participant] - log_odds[at]).abs() > max(limit - 1e-12, 0.0)
     }
   }
+}
+
+// The first round's pairs by id, closest first, which is the reverse of how they'd be dropped.
+fn first_round(roster: Roster) -> List<(Text, Text)> {
+  match_children(roster, Standard { max_gap: 0.1, min_pairs: 999 }).pairs.map(pair => {
+    (Text(roster.children[pair.participant].id), Text(roster.children[pair.nonparticipant].id))
+  })
+}
+
+fn expect_plain_pairs(sample: Drawn) {
+  roster = sample.study().roster
+  in_order = Drawn { ..sample, pupils: roster.children.map(child => sample.pupil(child.id)) }
+  log_odds = match_children(roster, sample.standard).log_odds
+  expect first_round(roster) == plain_pairing.first_round(in_order, log_odds)
+}
+
+test "the closest pairs come first, and equally close ones go by the hash of their ids" {
+  size_limit = each(12, 40, 160)
+  for seed in 0..300 { expect_plain_pairs(Drawn(seed, size_limit)) }
+}
+
+test "neither the order of the options nor the units change the first round" (seed: u32) {
+  sample = Drawn(seed)
+  var changed = copy sample, rng = random.new(seed)
+  for column in 0..sample.columns.numbers.size {
+    unit = [1.0, 0.1, 10.0, 1.8, -3.0, 0.000002, 1e7][rng.below(7)]
+    zero = [0.0, 32.0, -9e8][rng.below(3)]
+    for edit pupil in changed.pupils {
+      pupil.numbers[column] = pupil.numbers[column].map(value => zero + value * unit)
+    }
+  }
+
+  var columns = copy sample.columns
+  rng.shuffle(edit columns.numbers)
+  rng.shuffle(edit columns.categories)
+  expect first_round(study.parse(changed.file(), columns).roster)
+    == first_round(sample.study().roster)
+}
+
+// The first child joined, and the rest didn't. All are at one school.
+fn study_with_scores(scores: [F64], first_id: Int) -> Drawn {
+  pupils = List.filled_by(scores.size, at => Pupil {
+    id: "{first_id + at}",
+    school: "Oak",
+    joined: at == 0,
+    numbers: [scores[at]],
+    categories: [],
+    outcome: none,
+  })
+
+  columns = study.Columns { ..made_up.columns, numbers: ["prior"], categories: [] }
+  Drawn { columns, pupils, standard: usual }
+}
+
+test "children just at the limit of closeness, one above and one below, go by the hash" {
+  // The standard deviation is 5, so 1 is just 0.2 of it.
+  unit = each(1.0, 0.1, -7.0)
+  scores = [0.0, 1.0, -1.0, 2.0, 5.0, 5.0, 9.0, 15.0].map(score => (50.0 + score) * unit)
+  for first_id in 0..20 { expect_plain_pairs(study_with_scores(scores, first_id)) }
 }

@@ -112,7 +112,7 @@ pub fn reason_lines(sample: Drawn, couples: [Couple]) -> List<Text> {
 }
 
 // The regression's inputs, each with a value for every pupil. The first is for the intercept.
-fn predictors(columns: Columns, pupils: [Pupil]) -> List<List<F64>> {
+pub fn predictors(columns: Columns, pupils: [Pupil]) -> List<List<F64>> {
   var inputs: List<List<F64>> = [pupils.map(_ => 1.0)]
   for column in 0..columns.numbers.size {
     cells = pupils.map(pupil => pupil.numbers[column])
