@@ -26,6 +26,7 @@
 13. `--unmatched` adds its section, and changes nothing else in the report, nor the pairs file or the
     exit code.
 14. No report rests on a category column of more than 50 values.
+15. The order of the options never changes the first round's pairs.
 
 ## Other rules
 - "Balanced" means that for every background measure, the paired groups' averages are at most 0.1
@@ -69,7 +70,10 @@
 - A number's averages are of the cells that aren't blank. With no pairs, nothing is balanced.
 - Equal numbers share the average of their ranks. The gaps that the report prints are never of ranks.
 - Variances divide by the group's size, and not by one less.
-- Ties between equally close children go by a hash of the id, so renaming children can change pairs.
+- Equally close pairs go by the hash of the participant's id, and then of the nonparticipant's, so
+  renaming children can change pairs. The pair that's made first is dropped last. Distances that
+  round to the same 11 digits or so are equal, and children just 0.2 standard deviations apart are
+  close.
 - The regression pulls its weights slightly toward 0, so that it always has an answer. The school
   isn't in it.
 - Gammas are rounded down. Averages and differences have two places, or more if they're small.

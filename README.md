@@ -11,15 +11,15 @@ explain that difference away. Give it made-up or anonymous rows.
 The example is made up, with a true effect of +4. Its [report](examples/club.txt) ends:
 
     Outcome
-      Participants average 61.18, and their matches 56.00.
-      Difference: +5.18 (95% interval +3.72 to +6.63)
+      Participants average 61.18, and their matches 55.99.
+      Difference: +5.19 (95% interval +3.73 to +6.65)
       This speaks for 146 of the 178 participants.
       A plain comparison of all the children would have said -3.50.
 
     Hidden bias
       Something unmeasured may give one child of a pair gamma times the other's odds of joining.
-      The difference could be chance with a gamma of 2.58 or more.
-      A gamma of 4.28 could account for all of it.
+      The difference could be chance with a gamma of 2.59 or more.
+      A gamma of 4.29 could account for all of it.
 
 A gamma near 1 means a fragile result. To see an estimate withheld, and to get the pairs:
 
@@ -131,7 +131,8 @@ and 3 if output couldn't be written.
 1. **Likelihood.** A logistic regression on the backgrounds gives each child's log odds of joining.
 2. **Pairs.** Two children may pair if they're at one school, neither has a blank background number,
    and their log odds are within 0.2 standard deviations. The closest pairs, in log odds and
-   backgrounds together, are made first.
+   backgrounds together, are made first. Equally close pairs go by a hash of the ids, so neither the
+   order of the options nor the units change the first round's pairs.
 3. **Balance.** The measures are each number, each category, and whether a number is blank. One is
    balanced if the groups' averages differ by at most `--max-gap` × √(the mean of their variances).
    For a number, neither variance may be over twice the other, and its ranks among the paired
@@ -174,9 +175,9 @@ the report and the pairs file,** except where a rule below speaks of the report.
 Who is paired:
 - **One pair each (1).** No two children have the same id, and no child is in two pairs.
 - **Close pairs (2).** Each pair is a participant and a nonparticipant at one school, whose log odds
-  of joining are within 0.2 standard deviations, in floating-point arithmetic. That the log odds are
-  right, that the closest pairs are made first and that no pair is missed are only tested. REVIEWS.md
-  has cases where a tie goes the wrong way, and where a pair is missed.
+  of joining are within 0.2 standard deviations, with a billionth of one allowed for rounding. That
+  the log odds are right, that the closest pairs are made first and that no pair is missed are only
+  tested.
 - **Everyone is counted (3).** Every participant is either in a pair or listed as unmatched, just
   once, and the two counts add up. The reason that's listed is only tested.
 - **Blank numbers (8).** Nobody with a blank background number is in a pair, and every such
@@ -229,7 +230,8 @@ outcomes, and compare the command's output with a plain reading that shares none
   the order of the rows makes no difference. Refusing a number column that's too small to read.
   That two stray quotes, in any cells below the header, never lose a child.
 - The likelihoods, against known odds and the equations of the best fit.
-- That the closest pairs are made first and none is missed, against a plain search.
+- That the closest pairs are made first and none is missed, against a plain search, and that equally
+  close ones go by the hash. That the order of the options and the units don't change them (15).
 - Which pairs `--aim` drops, in both tightenings, against a plain reading in whole numbers. That it
   rescues small studies, and that with no rare category it doesn't give an effect to a club that does
   nothing.

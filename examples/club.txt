@@ -11,8 +11,8 @@ Participants: 178 of 600 children
 Backgrounds
                         all     all     gap  paired  paired     gap
                      joined  others   in SD  joined  others   in SD
-  prior_score         55.84   64.95  -0.740   58.91   59.37  -0.040  balanced
-  absences             3.94    4.94  -0.188    3.94    3.86   0.015  balanced
+  prior_score         55.84   64.95  -0.740   58.91   59.40  -0.042  balanced
+  absences             3.94    4.94  -0.188    3.94    3.82   0.024  balanced
   absences is blank    1.7%    3.3%  -0.105    0.0%    0.0%   0.000  balanced
   grade = 4           33.1%   34.8%  -0.036   32.9%   32.2%   0.015  balanced
   grade = 5           34.3%   31.3%   0.064   33.6%   32.2%   0.029  balanced
@@ -21,12 +21,12 @@ Backgrounds
   lunch = paid        45.5%   63.5%  -0.368   52.7%   50.7%   0.041  balanced
 
 Outcome
-  Participants average 61.18, and their matches 56.00.
-  Difference: +5.18 (95% interval +3.72 to +6.63)
+  Participants average 61.18, and their matches 55.99.
+  Difference: +5.19 (95% interval +3.73 to +6.65)
   This speaks for 146 of the 178 participants.
   A plain comparison of all the children would have said -3.50.
 
 Hidden bias
   Something unmeasured may give one child of a pair gamma times the other's odds of joining.
-  The difference could be chance with a gamma of 2.58 or more.
-  A gamma of 4.28 could account for all of it.
+  The difference could be chance with a gamma of 2.59 or more.
+  A gamma of 4.29 could account for all of it.

@@ -14,14 +14,27 @@ type Model { profiles: [Profile], joined: [Bool] }
 
 pub fn probability(log_odds: F64) -> F64 { 1.0 / (1.0 + (-log_odds).exp()) }
 
-// Returns the log odds of joining for each child.
-pub fn fit(profiles: [Profile], joined: [Bool], measure_count: Size) -> List<F64> {
+// Each child's log odds of joining, and the model's weights that give them.
+pub data Fit { log_odds: List<F64>, weights: List<F64> }
+
+// The most that rounding can put into the difference between two children's log odds. A float is
+// good to 1e-16 of its size, and each weight is involved in far fewer than 100 operations.
+pub fn Fit.rounding_error(self, profiles: [Profile]) -> F64 {
+  sizes = profiles.map(profile => {
+    profile.terms.sum(term => (@weights[term.measure] * term.value).abs())
+  })
+
+  intercept = @weights[@weights.size - 1]
+  (intercept.abs() + (sizes.max() else 0.0)) * F64(@weights.size) * 1e-14
+}
+
+pub fn fit(profiles: [Profile], joined: [Bool], measure_count: Size) -> Fit {
   require profiles.size == joined.size
 
   model = Model { profiles, joined }
   var weights = List.filled(measure_count + 1, 0.0)
   while model.improved(weights) is some(better) { weights = better }
-  model.log_odds(weights)
+  Fit { log_odds: model.log_odds(weights), weights }
 }
 
 fn Model.log_odds(self, weights: [F64]) -> List<F64> {

@@ -2,6 +2,7 @@
 // given only the roster, so it can't see an outcome.
 import ./aim
 import ./balance { Comparison, GapLimit, Group }
+import ./distance { Ruler }
 import ./likelihood
 import ./measure { Measure }
 import ./pairing { Candidates, Pair }
@@ -253,7 +254,7 @@ pub fn tighten(
 }
 
 // A participant and a nonparticipant at one school, whose log odds of joining are within 0.2 of the
-// standard deviation of all the children's.
+// standard deviation of all the children's, give or take rounding.
 pub spec fn is_fair(pair: Pair, children: [Child], log_odds: [F64]) -> Bool {
   (first, second) = (pair.participant, pair.nonparticipant)
   max(first, second) < children.size
@@ -264,7 +265,7 @@ pub spec fn is_fair(pair: Pair, children: [Child], log_odds: [F64]) -> Bool {
     and (
       profile.standard_score(log_odds[first], log_odds)
         - profile.standard_score(log_odds[second], log_odds)
-    ).abs() <= 0.2
+    ).abs() <= 0.200_000_001
 }
 
 // Nobody with a blank background number is in a pair, and each such participant is unmatched.
@@ -299,10 +300,11 @@ pub fn match_children(roster: Roster, standard: Standard) -> Matching {
   children = roster.children
   measures = measure.measures_of(roster)
   profiles = profile.profiles_of(roster, measures)
-  log_odds = likelihood.fit(profiles, children.map(child => child.joined), measures.size)
+  fit = likelihood.fit(profiles, children.map(child => child.joined), measures.size)
+  log_odds = fit.log_odds
   scores = profile.standard_scores(log_odds)
 
-  loosest = pairing.closest_first(Candidates { children, scores, profiles })
+  loosest = pairing.closest_first(Candidates { children, scores, ruler: Ruler(profiles, fit) })
   Tightening { rounds, pairs, dropped } = tighten(loosest, children, measures, standard)
   proof pairing.part_is_among(pairs, dropped, loosest)
   prove every pair in pairs { pairing.is_allowed(pair, children, scores) }

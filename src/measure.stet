@@ -16,6 +16,13 @@ pub fn Measure.value(self, child: Child) -> Number? {
   }
 }
 
+pub fn Measure.column_name(self, roster: Roster) -> Text {
+  match self {
+    :number(column) | :blank(column) => roster.number_names[column]
+    :category(column, _) => roster.category_names[column]
+  }
+}
+
 pub fn Measure.label(self, roster: Roster) -> Text {
   match self {
     :number(column) => roster.number_names[column]

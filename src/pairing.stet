@@ -1,12 +1,14 @@
 // Pairs participants with nonparticipants at the same school, closest first.
-import ./profile { Profile, Term }
+import ./distance { Ruler }
+import ./profile { Term }
 import ./roster { Child }
 
-// The most that a pair's scores may differ by.
-pub const caliper = 0.2
+// The most that a pair's scores may differ by. That's 0.2, and a little room so that rounding
+// doesn't choose among the children who are just that far away.
+const caliper = 0.200_000_001
 
 // Each list has an item for each child. A score is the log odds of joining, in standard deviations.
-pub data Candidates { children: [Child], scores: [F64], profiles: [Profile] }
+pub data Candidates { children: [Child], scores: [F64], ruler: Ruler }
 
 // The children are positions in the roster.
 pub data Pair { participant: Size, nonparticipant: Size, distance: F64 }
@@ -45,7 +47,7 @@ pub spec fn is_allowed(pair: Pair, children: [Child], scores: [F64]) -> Bool {
     and children[pair.participant].joined
     and not children[pair.nonparticipant].joined
     and children[pair.participant].school == children[pair.nonparticipant].school
-    and (scores[pair.participant] - scores[pair.nonparticipant]).abs() <= 0.2
+    and (scores[pair.participant] - scores[pair.nonparticipant]).abs() <= 0.200_000_001
 }
 
 spec fn is_complete(children: [Child], at: Size) -> Bool {
@@ -56,12 +58,11 @@ pub spec fn has_no_blank(pair: Pair, children: [Child]) -> Bool {
   is_complete(children, pair.participant) and is_complete(children, pair.nonparticipant)
 }
 
-// Returns the pair that two children would make, or none if they can't make one.
-fn Candidates.pair(self, child: Size, other: Size) -> Pair? {
-  claim if result is some(pair) {
-    is_allowed(pair, @children, @scores)
-      and ((pair.participant, pair.nonparticipant) == (child, other)
-        or (pair.participant, pair.nonparticipant) == (other, child))
+// Returns the participant and the nonparticipant, or none if two children can't make a pair.
+fn Candidates.sides(self, child: Size, other: Size) -> (Size, Size)? {
+  claim if result is some((participant, nonparticipant)) {
+    is_allowed(Pair { participant, nonparticipant, distance: 0.0 }, @children, @scores)
+      and (result == (child, other) or result == (other, child))
   }
 
   if @children[child].joined == @children[other].joined { return none }
@@ -73,15 +74,8 @@ fn Candidates.pair(self, child: Size, other: Size) -> Pair? {
   }
 
   gap = (@scores[participant] - @scores[nonparticipant]).abs()
-  if not (gap <= caliper) { return none }
-
-  // Children with one score can have very different backgrounds, so those count too.
-  backgrounds = @profiles[participant].squared_distance(@profiles[nonparticipant])
-  Pair { participant, nonparticipant, distance: score_distance(gap) + backgrounds }
+  if gap <= caliper { (participant, nonparticipant) } else { none }
 }
-
-// A gap as wide as the caliper counts as much as one standard deviation in one column.
-fn score_distance(gap: F64) -> F64 { (gap / caliper) * (gap / caliper) }
 
 // No two pairs tie in this order, which `closest_first` needs in order to end.
 pub fn Pair.comes_before(self, other: Pair) -> Bool {
@@ -96,7 +90,7 @@ fn Candidates.search_key(self, child: Size) -> (Str, Bool, F64) {
 
 // Children with the same key here make equally close pairs with anyone.
 fn Candidates.twin_key(self, child: Size) -> ((Str, Bool, F64), [Term]) {
-  (@search_key(child), @profiles[child].terms[..])
+  (@search_key(child), @ruler.profiles[child].terms[..])
 }
 
 // Children who have one twin key, in the roster's order. Ties go to the earlier child, so a search
@@ -134,15 +128,17 @@ fn Candidates.closest_pair(self, child: Size, edit groups: [Twins], is_paired: [
     var at = if step > 0 { middle } else { middle - 1 }
     while 0 <= at < groups.size {
       other = groups[at].next_up(is_paired)
-      pair = @pair(child, other) else break
+      (participant, nonparticipant) = @sides(child, other) else break
 
       // From here on, the scores alone are farther apart than the best pair is.
-      if best is some(closest) and score_distance(@scores[other] - score) > closest.distance {
+      if best is some(closest) and @ruler.least_for(@scores[other] - score) > closest.distance {
         break
       }
 
-      if not is_paired[other] and (best is not some(closest) or pair.comes_before(closest)) {
-        best = pair
+      if not is_paired[other] {
+        apart = @ruler.between(participant, nonparticipant)
+        pair = Pair { participant, nonparticipant, distance: apart }
+        if best is not some(closest) or pair.comes_before(closest) { best = pair }
       }
 
       at += step

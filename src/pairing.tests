@@ -1,17 +1,25 @@
 import random
-import ./profile { Term }
+import ./profile { Profile }
 
 // A child, with all that the pairing knows about them.
 data Row { school: Text, joined: Bool, score: F64, background: F64 = 0.0 }
 
-fn pairs_of(rows: [Row]) -> List<(Int, Int)> {
+// Scores and backgrounds are in steps of this size. A score is a background too.
+fn pairs_of(rows: [Row], step: F64 = 1.0) -> List<(Int, Int)> {
   children = rows.map(row => {
     Child { id: "", school: row.school, joined: row.joined, numbers: [], categories: [] }
   })
 
-  scores = rows.map(row => row.score)
-  profiles = rows.map(row => Profile { terms: [Term { measure: 0, value: row.background }] })
-  pairs = closest_first(Candidates { children, scores, profiles })
+  scores = rows.map(row => row.score * step)
+  profiles = rows.map(row => Profile {
+    terms: [
+      Term { measure: 0, value: row.score * step, steps: row.score, step },
+      Term { measure: 1, value: row.background * step, steps: row.background, step },
+    ],
+  })
+
+  ruler = Ruler { profiles, weights: [1.0, 0.0], score_error: 1e-14 }
+  pairs = closest_first(Candidates { children, scores, ruler })
   pairs.map(pair => (Int(pair.participant), Int(pair.nonparticipant)))
 }
 
@@ -42,13 +50,16 @@ test "there's no pair without one child of each kind" {
 }
 
 // Lists every possible pair, closest first, and takes each one whose children are still free.
-fn plain_pairs(rows: [Row]) -> List<(Int, Int)> {
+// The rows are in whole steps, of which `levels` make 1, so the arithmetic is exact.
+fn plain_pairs(rows: [Row], levels: Int) -> List<(Int, Int)> {
   var possible = List<(F64, Int, Int)>()
   for i, a in rows {
     for j, b in rows {
       gap = (a.score - b.score).abs()
-      if a.joined and not b.joined and a.school == b.school and gap <= 0.2 {
-        possible.push(((gap / 0.2).powi(2) + (a.background - b.background).powi(2), i, j))
+      if a.joined and not b.joined and a.school == b.school and 5.0 * gap <= F64(levels) {
+        possible.push(
+          ((5.0 * gap).powi(2) + gap.powi(2) + (a.background - b.background).powi(2), i, j)
+        )
       }
     }
   }
@@ -69,9 +80,9 @@ test "gives the same pairs as a plain search, with many ties or few" (seed: u32,
   rows = List.filled_by(size % 80, _ => Row {
     school: ["Oak", "Elm"][rng.below(2)],
     joined: rng.chance(0.4),
-    score: F64(rng.below(levels)) / F64(levels) - 0.5,
-    background: F64(rng.below(levels)) / F64(levels),
+    score: F64(rng.below(levels) - levels / 2),
+    background: F64(rng.below(levels)),
   })
 
-  expect pairs_of(rows) == plain_pairs(rows)
+  expect pairs_of(rows, step: 1.0 / F64(levels)) == plain_pairs(rows, levels)
 }

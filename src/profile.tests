@@ -11,6 +11,8 @@ fn profiles_for(cells: [(Number?, Text)]) -> List<Profile> {
   profiles_of(roster, measures_of(roster))
 }
 
+fn Profile.squared_distance(self, other: Profile) -> F64 { @differences(other, [0.0; 4]).squared }
+
 test "numbers count in standard deviations, and blanks and categories by how rare they are" {
   [low, high, blank] = profiles_for([(20_000, "free"), (60_000, "free"), (none, "paid")])[..]
     else panic("there are three children")
