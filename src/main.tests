@@ -986,3 +986,8 @@ test "the order of the options doesn't decide whether there's an estimate" with 
     expect first.exit_code == second.exit_code and read_file("first.csv") == read_file("second.csv")
   })
 }
+
+test "children with one likelihood are close" with scenarios {
+  input = case_file("one_likelihood.csv")
+  with_tool(() => expect_report(input, "-n prior --pairs /dev/stdout", "one_likelihood.txt", 1))
+}
