@@ -77,6 +77,32 @@ pub fn aimed(seed: Int, size_limit: Int = 160) -> Drawn {
   sample
 }
 
+// A study whose backgrounds say nothing about joining. In each column, the others have the
+// participants' cells, one to three times over, but in a new order.
+pub fn uninformative(seed: Int) -> Drawn {
+  var sample = Drawn(seed, size_limit: 50), rng = random.new(seed + 1)
+  sample.pupils.retain(pupil => pupil.joined)
+  joined = copy sample.pupils
+  for round in 0..1 + rng.below(3) {
+    var others = joined.map(pupil => Pupil { ..pupil, id: "{pupil.id}/{round}", joined: false })
+    for column in 0..sample.columns.numbers.size {
+      for at, from in rng.sample(joined, joined.size) {
+        others[at].numbers[column] = from.numbers[column]
+      }
+    }
+
+    for column in 0..sample.columns.categories.size {
+      for at, from in rng.sample(joined, joined.size) {
+        others[at].categories[column] = from.categories[column]
+      }
+    }
+
+    sample.pupils.append(others)
+  }
+
+  sample
+}
+
 // The backgrounds of those who join lean one way.
 fn draw_pupil(columns: Columns, edit rng: Rng) -> Pupil {
   joined = rng.chance(0.45)

@@ -96,7 +96,7 @@ test "pairs are close in log odds, and the first round leaves no two close child
   roster = sample.study().roster
   matched = match_children(roster, Standard { max_gap: 0.1, min_pairs: 999 })
   log_odds = matched.log_odds
-  limit = 0.2 * plain.variance(log_odds).sqrt()
+  limit = plain.closeness_limit(sample, log_odds)
   for pair in matched.pairs {
     expect (log_odds[pair.participant] - log_odds[pair.nonparticipant]).abs() <= limit + 1e-12
   }
@@ -132,8 +132,19 @@ test "the closest pairs come first, and equally close ones go by the hash of the
   for seed in 0..300 { expect_plain_pairs(Drawn(seed, size_limit)) }
 }
 
-test "neither the order of the options nor the units change the first round" (seed: u32) {
-  sample = Drawn(seed)
+test "if the backgrounds say nothing about joining, the closest backgrounds pair first" {
+  for seed in 0..300 {
+    sample = drawn.uninformative(seed)
+    expect sample.pupils.is_empty() or plain.says_nothing(sample)
+    expect_plain_pairs(sample)
+  }
+}
+
+test "neither the order of the options nor the units change the first round" (
+  seed: u32,
+  is_informative: Bool,
+) {
+  sample = if is_informative { Drawn(seed) } else { drawn.uninformative(seed) }
   var changed = copy sample, rng = random.new(seed)
   for column in 0..sample.columns.numbers.size {
     unit = [1.0, 0.1, 10.0, 1.8, -3.0, 0.000002, 1e7][rng.below(7)]

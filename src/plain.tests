@@ -140,6 +140,21 @@ fn weighted_by_rarity(flags: [Bool]) -> List<F64> {
   flags.map(flag => if flag { 1.0 / share.sqrt() } else { 0.0 })
 }
 
+// Whether all the participants and all the others have the same average of every measure.
+pub fn says_nothing(sample: Drawn) -> Bool {
+  joined = sample.pupils.count(pupil => pupil.joined)
+  predictors(sample.columns, sample.pupils).all(input => {
+    var total = 0.0
+    for at, pupil in sample.pupils { if pupil.joined { total += input[at] } }
+    (total - F64(joined) * average(input)).abs() <= 1e-9
+  })
+}
+
+// The most that a pair's log odds may differ by.
+pub fn closeness_limit(sample: Drawn, log_odds: [F64]) -> F64 {
+  if says_nothing(sample) { F64.infinity() } else { 0.2 * variance(log_odds).sqrt() }
+}
+
 // At the best fit, each weight is the sum of its input × the pupil's error, over the pull of 0.16.
 // So this gives back the same log odds only if they're the best fit.
 pub fn refitted_log_odds(columns: Columns, pupils: [Pupil], log_odds: [F64]) -> List<F64> {

@@ -29,12 +29,12 @@ pub fn first_round(sample: Drawn, log_odds: [F64]) -> List<(Text, Text)> {
 fn possible_pairs(sample: Drawn, log_odds: [F64]) -> List<Possible> {
   pupils = sample.pupils
   inputs = plain.predictors(sample.columns, pupils)
-  limit = 0.2 * plain.variance(log_odds).sqrt()
+  limit = plain.closeness_limit(sample, log_odds)
   var possible = List<Possible>()
   for participant, a in pupils {
     for partner, b in pupils {
       if not may_pair(a, b) { continue }
-      gap = if limit == 0.0 { 0.0 } else { (log_odds[participant] - log_odds[partner]) / limit }
+      gap = (log_odds[participant] - log_odds[partner]) / limit
       if gap.abs() > 1.0 + rounding { continue }
       backgrounds = inputs.sum(input => (input[participant] - input[partner]).powi(2))
       possible.push(Possible { distance: gap * gap + backgrounds, participant, partner })
