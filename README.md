@@ -132,7 +132,9 @@ and 3 if output couldn't be written.
 2. **Pairs.** Two children may pair if they're at one school, neither has a blank background number,
    and their log odds are within 0.2 standard deviations. The closest pairs, in log odds and
    backgrounds together, are made first. Equally close pairs go by a hash of the ids, so neither the
-   order of the options nor the units change the first round's pairs.
+   order of the options nor the units change the first round's pairs. If the participants and the
+   others have just the same average of every measure, the backgrounds say nothing about joining. Then
+   everyone is close in likelihood, and the closest backgrounds pair first.
 3. **Balance.** The measures are each number, each category, and whether a number is blank. One is
    balanced if the groups' averages differ by at most `--max-gap` × √(the mean of their variances).
    For a number, neither variance may be over twice the other, and its ranks among the paired
@@ -175,9 +177,9 @@ the report and the pairs file,** except where a rule below speaks of the report.
 Who is paired:
 - **One pair each (1).** No two children have the same id, and no child is in two pairs.
 - **Close pairs (2).** Each pair is a participant and a nonparticipant at one school, whose log odds
-  of joining are within 0.2 standard deviations, with a billionth of one allowed for rounding. That
-  the log odds are right, that the closest pairs are made first and that no pair is missed are only
-  tested.
+  of joining are within 0.2 standard deviations, with a billionth of one allowed for rounding. Their
+  log odds are exempt only if the two groups' averages are exactly equal on every measure. That the
+  log odds are right, that the closest pairs are made first and that no pair is missed are only tested.
 - **Everyone is counted (3).** Every participant is either in a pair or listed as unmatched, just
   once, and the two counts add up. The reason that's listed is only tested.
 - **Blank numbers (8).** Nobody with a blank background number is in a pair, and every such

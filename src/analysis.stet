@@ -33,7 +33,7 @@ pub fn analyze(input: Study, standard: Standard) -> Analysis {
   claim ids.none_is_paired_twice(result.matching, input.roster)
   claim ids.every_participant_is_counted(result.matching, input.roster)
   claim every pair in result.matching.pairs {
-    matching.is_fair(pair, input.roster.children, result.matching.log_odds)
+    matching.is_fair(pair, input.roster.children, result.matching)
   }
 
   claim matching.sets_blanks_aside(result.matching, input.roster.children)

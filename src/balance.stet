@@ -413,6 +413,19 @@ pub fn Gap.is_wider_than(self, other: Gap) -> Bool {
   @squared.mul(other.variances).compare(other.squared.mul(@variances)) > 0
 }
 
+pub spec fn averages_are_equal(a: [Number], b: [Number]) -> Bool {
+  scaled_average(a, b) == scaled_average(b, a)
+}
+
+pub fn have_one_average(measure: Measure, first: Group, second: Group) -> Bool {
+  claim result == averages_are_equal(
+    cells_of(measure, first.children, first.members),
+    cells_of(measure, second.children, second.members),
+  )
+
+  Scaled(first.sums_on(measure), second.sums_on(measure)).gap.is_zero()
+}
+
 fn Group.sums_on(self, measure: Measure) -> Sums {
   if measure is :category(column, value) { return @sums_in(column, value) }
   Sums(values_of(measure, @children, @members))

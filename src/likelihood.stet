@@ -17,6 +17,11 @@ pub fn probability(log_odds: F64) -> F64 { 1.0 / (1.0 + (-log_odds).exp()) }
 // Each child's log odds of joining, and the model's weights that give them.
 pub data Fit { log_odds: List<F64>, weights: List<F64> }
 
+// A fit of the same shape that tells no children apart.
+pub fn Fit.flattened(self) -> Fit {
+  Fit { log_odds: @log_odds.map(_ => 0.0), weights: @weights.map(_ => 0.0) }
+}
+
 // The most that rounding can put into the difference between two children's log odds. A float is
 // good to 1e-16 of its size, and each weight is involved in far fewer than 100 operations.
 pub fn Fit.rounding_error(self, profiles: [Profile]) -> F64 {

@@ -47,9 +47,23 @@ pub data Matching {
 
 pub fn Matching.last_round(self) -> read Check { @rounds[@rounds.size - 1] }
 
+spec fn positions_of(children: [Child], joined: Bool) -> [Size] {
+  last = children.last() else return []
+  before = positions_of(children[..children.size - 1], joined)
+  if last.joined == joined and Size.of(children.size - 1) is some(at) {
+    before + [at]
+  } else {
+    before
+  }
+}
+
 fn everyone(children: [Child], joined: Bool) -> Group {
+  claim result.children == children and result.members == positions_of(children, joined)
+
   var members = List<Size>()
   for at, child in children {
+    invariant members == positions_of(children[..at], joined)
+
     if child.joined == joined { members.push(at) }
   }
 
@@ -253,19 +267,30 @@ pub fn tighten(
   }
 }
 
+// All the participants and all the others have just the same average of every measure.
+spec fn say_nothing(measures: [Measure], children: [Child]) -> Bool {
+  every each in measures {
+    balance.averages_are_equal(
+      balance.cells_of(each, children, positions_of(children, true)),
+      balance.cells_of(each, children, positions_of(children, false)),
+    )
+  }
+}
+
 // A participant and a nonparticipant at one school, whose log odds of joining are within 0.2 of the
-// standard deviation of all the children's, give or take rounding.
-pub spec fn is_fair(pair: Pair, children: [Child], log_odds: [F64]) -> Bool {
+// standard deviation of all the children's, give or take rounding. If the backgrounds say nothing
+// about joining, any log odds are close.
+pub spec fn is_fair(pair: Pair, children: [Child], matched: Matching) -> Bool {
+  log_odds = matched.log_odds
   (first, second) = (pair.participant, pair.nonparticipant)
-  max(first, second) < children.size
-    and log_odds.size == children.size
-    and children[first].joined
+  if max(first, second) >= children.size or log_odds.size != children.size { return false }
+  gap = profile.standard_score(log_odds[first], log_odds)
+    - profile.standard_score(log_odds[second], log_odds)
+
+  children[first].joined
     and not children[second].joined
     and children[first].school == children[second].school
-    and (
-      profile.standard_score(log_odds[first], log_odds)
-        - profile.standard_score(log_odds[second], log_odds)
-    ).abs() <= 0.200_000_001
+    and (say_nothing(matched.measures, children) or gap.abs() <= 0.200_000_001)
 }
 
 // Nobody with a blank background number is in a pair, and each such participant is unmatched.
@@ -280,7 +305,7 @@ pub spec fn sets_blanks_aside(matched: Matching, children: [Child]) -> Bool {
 
 pub fn match_children(roster: Roster, standard: Standard) -> Matching {
   claim pairing.share_no_child(result.pairs, roster.children)
-  claim every pair in result.pairs { is_fair(pair, roster.children, result.log_odds) }
+  claim every pair in result.pairs { is_fair(pair, roster.children, result) }
   claim unmatched.accounts_for_all(roster.children, result.pairs, result.unmatched)
   claim sets_blanks_aside(result, roster.children)
   claim measure.covers(result.measures, roster)
@@ -301,21 +326,25 @@ pub fn match_children(roster: Roster, standard: Standard) -> Matching {
   measures = measure.measures_of(roster)
   profiles = profile.profiles_of(roster, measures)
   fit = likelihood.fit(profiles, children.map(child => child.joined), measures.size)
-  log_odds = fit.log_odds
-  scores = profile.standard_scores(log_odds)
+  joined = everyone(children, joined: true)
+  others = everyone(children, joined: false)
 
-  loosest = pairing.closest_first(Candidates { children, scores, ruler: Ruler(profiles, fit) })
+  // If the backgrounds say nothing about joining, the log odds differ only by rounding and by the
+  // regression's pull. In standard deviations, that would look like a real spread.
+  says_nothing = measures.all(each => balance.have_one_average(each, joined, others))
+  guide = if says_nothing { fit.flattened() } else { fit }
+  scores = profile.standard_scores(guide.log_odds)
+
+  loosest = pairing.closest_first(Candidates { children, scores, ruler: Ruler(profiles, guide) })
   Tightening { rounds, pairs, dropped } = tighten(loosest, children, measures, standard)
   proof pairing.part_is_among(pairs, dropped, loosest)
   prove every pair in pairs { pairing.is_allowed(pair, children, scores) }
   prove every pair in pairs { pairing.has_no_blank(pair, children) }
 
-  joined = everyone(children, joined: true)
-  others = everyone(children, joined: false)
   Matching {
     before: measures.map(each => balance.compare_on(each, joined, others, standard.max_gap)),
     measures,
-    log_odds,
+    log_odds: fit.log_odds,
     rounds,
     unmatched: unmatched.find(children, pairs, dropped),
     pairs,

@@ -145,7 +145,10 @@ pub fn says_nothing(sample: Drawn) -> Bool {
   joined = sample.pupils.count(pupil => pupil.joined)
   predictors(sample.columns, sample.pupils).all(input => {
     var total = 0.0
-    for at, pupil in sample.pupils { if pupil.joined { total += input[at] } }
+    for at, pupil in sample.pupils {
+      if pupil.joined { total += input[at] }
+    }
+
     (total - F64(joined) * average(input)).abs() <= 1e-9
   })
 }
