@@ -8,6 +8,7 @@ pub data Ruler {
   profiles: [Profile],
   weights: List<F64>,  // What each coordinate adds to a score.
   score_error: F64,    // The most that rounding can put into the gap between two scores.
+  is_flat: Bool,       // Whether everyone has the same score.
 }
 
 pub fn Ruler.new(profiles: [Profile], fit: Fit) -> Ruler {
@@ -17,6 +18,7 @@ pub fn Ruler.new(profiles: [Profile], fit: Fit) -> Ruler {
     profiles,
     weights: fit.weights.map(weight => weight * unit),
     score_error: fit.rounding_error(profiles) * unit,
+    is_flat: deviation == 0.0,
   }
 }
 
@@ -29,9 +31,12 @@ pub fn Ruler.between(self, child: Size, other: Size) -> F64 {
   rounded(of_gap(differences.weighted) + differences.squared)
 }
 
-// No two children whose scores are this far apart are closer than the result.
-pub fn Ruler.least_for(self, gap: F64) -> F64 {
-  rounded(of_gap(max(gap.abs() - @score_error, 0.0)))
+// With the children in order of score and then of profile, neither `other` nor anyone beyond is
+// closer to `child` than this. `gap` is the difference between their scores.
+pub fn Ruler.least_from(self, child: Size, other: Size, gap: F64) -> F64 {
+  if not @is_flat { return rounded(of_gap(max(gap.abs() - @score_error, 0.0))) }
+  difference = @profiles[child].terms[0].minus(@profiles[other].terms[0])
+  rounded(difference * difference)
 }
 
 // A gap of 0.2, the most allowed, counts as much as one standard deviation in one column.

@@ -119,21 +119,23 @@ fn Candidates.closest_pair(self, child: Size, edit groups: [Twins], is_paired: [
   claim are_complete(groups, @children)
   claim if result is some(pair) { is_available(pair, self, is_paired) }
 
-  (school, joined, score) = @search_key(child)
-  middle =
-    groups.partition_point(twins => @search_key(twins.members[0]) < (school, not joined, score))
+  ((school, joined, score), terms) = @twin_key(child)
+  middle = groups.partition_point(twins => {
+    @twin_key(twins.members[0]) < ((school, not joined, score), terms)
+  })
 
+  // Participants are taken from the top, so those above are mostly paired. A pair that's found
+  // below cuts short the search among them.
   var best: Pair? = none
-  for step in [1, -1] {
+  for step in [-1, 1] {
     var at = if step > 0 { middle } else { middle - 1 }
     while 0 <= at < groups.size {
       other = groups[at].next_up(is_paired)
       (participant, nonparticipant) = @sides(child, other) else break
 
-      // From here on, the scores alone are farther apart than the best pair is.
-      if best is some(closest) and @ruler.least_for(@scores[other] - score) > closest.distance {
-        break
-      }
+      // From here on, everyone is farther away than the best pair is.
+      least = @ruler.least_from(child, other, @scores[other] - score)
+      if best is some(closest) and least > closest.distance { break }
 
       if not is_paired[other] {
         apart = @ruler.between(participant, nonparticipant)

@@ -18,7 +18,7 @@ fn pairs_of(rows: [Row], step: F64 = 1.0) -> List<(Int, Int)> {
     ],
   })
 
-  ruler = Ruler { profiles, weights: [1.0, 0.0], score_error: 1e-14 }
+  ruler = Ruler { profiles, weights: [1.0, 0.0], score_error: 1e-14, is_flat: false }
   pairs = closest_first(Candidates { children, scores, ruler })
   pairs.map(pair => (Int(pair.participant), Int(pair.nonparticipant)))
 }

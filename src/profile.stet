@@ -16,6 +16,10 @@ pub data Term {
 
 Term is Ordered
 
+// The difference between two of one column's numbers, or 0 for categories. It's taken in whole
+// steps, so that equal differences come out equal wherever they are.
+pub fn Term.minus(self, other: Term) -> F64 { (@steps - other.steps) * @step }
+
 // One term for each background column, in the same order for every child. Other coordinates are 0.
 pub data Profile { terms: List<Term> }
 
@@ -27,8 +31,7 @@ pub fn Profile.differences(self, other: Profile, weights: [F64]) -> Differences 
   for at, a in @terms {
     b = other.terms[at]
     if a.measure == b.measure {
-      // In whole steps, equal differences come out equal wherever they are.
-      difference = (a.steps - b.steps) * a.step
+      difference = a.minus(b)
       squared += difference * difference
       weighted += weights[a.measure] * difference
     } else {

@@ -33,3 +33,17 @@ for kinds in 1000 10000 30000; do
   expect_quick 1000 "$kinds" --category 2
   expect_quick 1000 "$kinds" --number
 done
+
+# Each participant is midway between two others, so the scores say nothing and everyone is close.
+awk 'BEGIN {
+  srand(1)
+  print "id,school,joined,score,outcome"
+  for (id = 0; id < 50000; id++) {
+    score = int(1e7 * rand())
+    apart = int(1000 * rand())
+    printf "a%d,s,1,%d,1\nb%d,s,0,%d,1\nc%d,s,0,%d,1\n", id, score, id, score + apart, id, score - apart
+  }
+}' > study.csv
+
+timeout 40 "$PROGRAM" study.csv -n score > report || { echo "equal averages: exit code $?"; exit 1; }
+grep -q '^ *50,000  paired$' report || { cat report; exit 1; }
