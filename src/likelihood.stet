@@ -38,7 +38,7 @@ pub fn fit(profiles: [Profile], joined: [Bool], measure_count: Size) -> Fit {
 
   model = Model { profiles, joined }
   var weights = List.filled(measure_count + 1, 0.0)
-  while model.improved(weights) is some(better) { weights = better }
+  while model.improve(edit weights) {}
   Fit { log_odds: model.log_odds(weights), weights }
 }
 
@@ -70,8 +70,8 @@ fn Model.gather(self, amounts: [F64], weights: [F64]) -> List<F64> {
   totals
 }
 
-// Takes one step of Newton's method, halving it until the loss falls. Returns none at the minimum.
-fn Model.improved(self, weights: [F64]) -> List<F64>? {
+// Takes one step of Newton's method, halving it until the loss falls. Returns false at the minimum.
+fn Model.improve(self, edit weights: List<F64>) -> Bool {
   chances = @log_odds(weights).map(log_odds => probability(log_odds))
   errors = List.filled_by(chances.size, child => chances[child] - F64(Int(@joined[child])))
   gradient = @gather(errors, weights)
@@ -85,11 +85,18 @@ fn Model.improved(self, weights: [F64]) -> List<F64>? {
   var fraction = 1.0
   while fraction * math.dot(gradient, step) > tolerance * F64(@profiles.size) {
     candidate = plus_multiple(weights, -fraction, step)
-    if @loss(candidate) < loss { return candidate }
+    if @loss(candidate) < loss {
+      weights = candidate
+      return true
+    }
+
     fraction /= 2.0
   }
 
-  none
+  // This step is too small to show in the loss. But without it, weights that should be equal can
+  // differ by enough to break a tie between pairs.
+  weights = plus_multiple(weights, -fraction, step)
+  false
 }
 
 // Finds x such that `times(x)` is close to `target`, by conjugate gradients. That needs no matrix,
