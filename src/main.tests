@@ -1002,3 +1002,11 @@ test "two categories that mirror each other are equally close" with scenarios {
     expect listed.any(row => row.participant == "k946_33" and row.partner == "k946_0")
   })
 }
+
+test "a repeated heading is ignored if it isn't used, and named if it is" with scenarios {
+  twice = "id,school,joined,prior,outcome,prior\na,Oak,yes,45,50,47\nb,Oak,no,46,48,44\n"
+  with_tool(() => {
+    expect_report(case_file("two_notes.csv"), "-n prior --unmatched", "two_notes.txt", 1)
+    expect_refusal(twice, "-n prior", "more than one column is named prior")
+  })
+}
