@@ -1,3 +1,4 @@
+import random
 import ./drawn { Drawn }
 
 const columns = Columns {
@@ -155,4 +156,33 @@ test "a quoted cell is refused just if it has a line break and a row's worth of 
   }
 
   expect not is_suspect and study.roster.children.size == 2
+}
+
+test "whatever the unused columns' headings are, the study is the same" (
+  headings: List<Text>,
+  seed: u32,
+) {
+  used: List<Text> = ["id", "school", "joined", "prior", "lunch", "outcome"]
+  awkward: List<Text> = ["", " ", "note", " note", "ID", "a,\nb,,,,,,,,,,,,,,,,,,,,,,,,,,,,,,"]
+  var names = copy used, cells: List<Text> = ["a", "Oak", "yes", "1", "free", "2"]
+  var rng = random.new(seed)
+  for heading in headings + awkward {
+    if used.has(unicode.trim(heading)) { continue }
+    for _ in 0..rng.below(3) {
+      at = rng.below(names.size + 1)
+      names.insert(at, heading)
+      cells.insert(at, "x")
+    }
+  }
+
+  var writer = csv.Writer.for_programs(',')
+  writer.write_row(names)
+  writer.write_row(cells)
+  expect parse(writer.take_text(), columns) == parse(header + "a,Oak,yes,1,free,2\n", columns)
+}
+
+test "any used column with a repeated heading is refused by name" {
+  name = each("id", "school", "joined", "prior", "lunch", "outcome")
+  text = each("{name},{header}", header.replace("\n", ", {name} \n"))
+  expect refusal_of(text) == "more than one column is named {name}"
 }
