@@ -1,9 +1,9 @@
 # Notes
 
 ## Open questions about the spec
-- Should `--unmatched` show outcomes when the estimate is withheld? Its ticket makes no exception,
-  but rule 5 forbids it, and wasn't lifted. So the outcome's row is then all `-`, whatever the reason
-  for withholding. The other rows are shown as usual.
+- Should a heading that may have swallowed rows be refused? A stray quote that opens an unused
+  column's heading, and another further down that column, lose the children between. Rule 16 forbids
+  refusing that file, so only the cells below the headings are checked.
 
 ## Rules that must always hold
 1. No child appears in two pairs.
@@ -11,7 +11,7 @@
 3. Every participant is either paired or counted as unmatched, and never both.
 4. Outcomes never influence who is paired with whom, even through the order of the rows.
 5. If any background measure is out of balance, or too few pairs remain, nothing about the
-   outcomes' values is shown.
+   outcomes' values is shown, even with `--unmatched`.
 6. The matching is tightened until it's balanced or too few pairs remain, and no further.
 7. A difference is never shown without how much hidden bias could explain it away.
 8. Nobody with a blank background number is in a pair, and every such participant is counted as
@@ -27,6 +27,7 @@
     exit code.
 14. No report rests on a category column of more than 50 values.
 15. The order of the options never changes the first round's pairs.
+16. No file is refused for the heading of a column that isn't used.
 
 ## Other rules
 - "Balanced" means that for every background measure, the paired groups' averages are at most 0.1
@@ -61,7 +62,7 @@
 - If several category columns have too many values, the message names the first that was given.
 - A cell's line break is an LF or a CR LF, even at either end of the cell. A CR alone isn't one.
 - One bad cell, blank id or school, or repeated id refuses the whole file, and no row is skipped.
-- A column can have only one use, and columns that aren't named are ignored.
+- A column can have only one use. Headings that differ only by the spaces around them are the same.
 - A participant with a blank background number has the status `blank_number`. That reason wins over
   the others, and the report lists it first. A participant whose school's nonparticipants all have
   blanks "had no close nonparticipant left".

@@ -91,6 +91,9 @@ A UTF-8 CSV file with a header and a row for each child, or `-` for standard inp
 | `-n`, `--number` | a background column, repeatable | a number, or blank |
 | `-c`, `--category` | a background column, repeatable | any text, or blank, with at most 50 different values |
 
+Other columns are ignored, whatever their headings. A column that's used has to be the only one with
+its heading.
+
 Name at least one background column, and only ones that were measured before the club began. Leave a
 missing number blank. A code such as 999 is read as a number and spoils the matching, which the
 report may then mark with `RANKS DIFFER`.
@@ -230,7 +233,8 @@ outcomes, and compare the command's output with a plain reading that shares none
 - That a run finishes, without a panic, and that large studies of several shapes are quick.
 - Reading the options and the file: that every row becomes one child with that row's cells, and that
   the order of the rows makes no difference. Refusing a number column that's too small to read.
-  That two stray quotes, in any cells below the header, never lose a child.
+  That two stray quotes, in any cells below the header, never lose a child. That no file is refused
+  for the heading of a column that isn't used (16).
 - The likelihoods, against known odds and the equations of the best fit.
 - That the closest pairs are made first and none is missed, against a plain search, and that equally
   close ones go by the hash. That the order of the options and the units don't change them (15).

@@ -28,6 +28,7 @@ pub type Problem =
   | bad_row(line: Int, kind: csv.ErrorKind)
   | swallowed_rows(line: Int)
   | no_such_column(name: Text)
+  | repeated_heading(name: Text)
   | column_used_twice(name: Text)
   | bad_cell(line: Int, column: Text, flaw: Flaw)
   | column_too_small(name: Text)
@@ -47,6 +48,7 @@ Problem is Shown {
       :bad_row(line, kind) => "line {line}: {kind.message()}"
       :swallowed_rows(line) => "line {line}: a cell has a line break and many commas, so a stray quote may have swallowed rows"
       :no_such_column(name) => "there's no column named {name}"
+      :repeated_heading(name) => "more than one column is named {name}"
       :column_used_twice(name) => "column {name} is used for two things"
       :bad_cell(line, column, flaw) => "line {line}, column {column}: {flaw.message}"
       :column_too_small(name) =>
@@ -87,6 +89,7 @@ fn Layout.new(header: [Text], columns: Columns) -> Layout {
 // Finds a column that has no use yet, and marks it as used.
 fn assign_column(header: [Text], name: Str, edit used: List<Size>) -> Size {
   position = header.find_where(each => each == name) else fail Problem.no_such_column(name)
+  if header.count(each => each == name) > 1 { fail Problem.repeated_heading(name) }
   if used.has(position) { fail Problem.column_used_twice(name) }
   used.push(position)
   position
@@ -105,6 +108,8 @@ fn assign_columns(header: [Text], names: [Text], edit used: List<Size>) -> List<
 fn may_hold_rows(cell: Str, column_count: Int) -> Bool {
   cell.has('\n') and cell.count(",") >= column_count - 1
 }
+
+fn trimmed(row: [Text]) -> List<Text> { row.map(cell => Text(unicode.trim(cell))) }
 
 pub data Cell { position: Size, text: Text }
 
@@ -206,9 +211,10 @@ fn check_category_values(children: [Child], names: [Text]) {
 }
 
 pub fn parse(text: Str, columns: Columns) -> Study {
-  var reader = csv.named_reader(text, ',')
-  reader.rename_columns(name => unicode.trim(name))
-  layout = Layout(reader.names, columns)
+  // `csv.named_reader` would refuse a repeated heading, even of a column that isn't used.
+  var reader = csv.reader(text, ',')
+  headings = if reader.next() { trimmed(reader.row) } else { [] }
+  layout = Layout(headings, columns)
 
   var children = List<Child>(), ids = Set<Text>(), outcomes = Map<Text, Number>()
   var has_nonzero = layout.numbers.map(_ => false)
@@ -216,11 +222,13 @@ pub fn parse(text: Str, columns: Columns) -> Study {
     invariant children.all_distinct(child => child.id)
     invariant every child in children { ids.has(child.id) }
 
-    if reader.row.any(cell => may_hold_rows(cell, reader.names.size)) {
+    if reader.row.any(cell => may_hold_rows(cell, headings.size)) {
       fail Problem.swallowed_rows(reader.line)
     }
 
-    row = reader.row.map(cell => Text(unicode.trim(cell)))
+    if reader.row.size != headings.size { fail Problem.bad_row(reader.line, :wrong_cell_count) }
+
+    row = trimmed(reader.row)
     {
       child = read_child(layout.child_cells(row))
       if not ids.add(child.id) { fail BadCell { position: layout.id, flaw: :repeated_id } }
@@ -228,7 +236,7 @@ pub fn parse(text: Str, columns: Columns) -> Study {
 
       children.push(child)
     } catch BadCell(bad) {
-      fail Problem.bad_cell(reader.line, reader.names[bad.position], bad.flaw)
+      fail Problem.bad_cell(reader.line, headings[bad.position], bad.flaw)
     }
 
     for column, position in layout.numbers {

@@ -140,6 +140,10 @@ test "two stray quotes are refused, whichever cells they're in" {
   }
 }
 
+test "a row that's short because it swallowed others is blamed on a stray quote" {
+  expect refusal_of(header + "a,\",yes,1,free,2\nb,Oak,no,1,\",2\n").contains("stray quote")
+}
+
 test "a quoted cell is refused just if it has a line break and a row's worth of commas" {
   commas = ",".repeat(each(0, 5, 6, 7, 20))
   line_break = each("", "\n", "\r\n")
