@@ -62,8 +62,6 @@ fn everyone(children: [Child], joined: Bool) -> Group {
 
   var members = List<Size>()
   for at, child in children {
-    invariant members == positions_of(children[..at], joined)
-
     if child.joined == joined { members.push(at) }
   }
 

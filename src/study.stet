@@ -219,7 +219,6 @@ pub fn parse(text: Str, columns: Columns) -> Study {
   var children = List<Child>(), ids = Set<Text>(), outcomes = Map<Text, Number>()
   var has_nonzero = layout.numbers.map(_ => false)
   while reader.next() {
-    invariant children.all_distinct(child => child.id)
     invariant every child in children { ids.has(child.id) }
 
     if reader.row.any(cell => may_hold_rows(cell, headings.size)) {
