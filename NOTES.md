@@ -78,7 +78,8 @@
 - The regression pulls its weights slightly toward 0, so that it always has an answer. The school
   isn't in it.
 - The backgrounds say nothing about joining only if the averages are exactly equal. The pairs file
-  still has the regression's likelihoods, which its pull can set slightly apart if a number has blanks.
+  still has the regression's likelihoods, which its pull can set slightly apart if a number has
+  blanks.
 - Gammas are rounded down. Averages and differences have two places, or more if they're small.
 - `--pairs` is written even if the estimate is withheld, and then has the last round's pairs. A cell
   that a spreadsheet would run as a formula gets a `'`.

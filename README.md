@@ -182,7 +182,8 @@ Who is paired:
 - **Close pairs (2).** Each pair is a participant and a nonparticipant at one school, whose log odds
   of joining are within 0.2 standard deviations, with a billionth of one allowed for rounding. Their
   log odds are exempt only if the two groups' averages are exactly equal on every measure. That the
-  log odds are right, that the closest pairs are made first and that no pair is missed are only tested.
+  log odds are right, that the closest pairs are made first and that no pair is missed are only
+  tested.
 - **Everyone is counted (3).** Every participant is either in a pair or listed as unmatched, just
   once, and the two counts add up. The reason that's listed is only tested.
 - **Blank numbers (8).** Nobody with a blank background number is in a pair, and every such

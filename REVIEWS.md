@@ -1,5 +1,8 @@
 # Reviews
 
+Bugs 1, 2 and 5 below have been fixed. The studies of bugs 3 and 4 are now refused, and so is the file
+with ditto marks. The other gaps are still for the owner to decide.
+
 ## 2027-01-07, at a2405cf
 Two bugs, both minor. Neither was seen to break rules 1 to 13, or to show an unbalanced estimate.
 
