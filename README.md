@@ -186,9 +186,9 @@ Who is paired:
   tested.
 - **Everyone is counted (3).** Every participant is either in a pair or listed as unmatched, just
   once, and the two counts add up. The reason that's listed is only tested.
-- **Blank numbers (8).** Nobody with a blank background number is in a pair, and every such
+- **Blank numbers (3).** Nobody with a blank background number is in a pair, and every such
   participant is listed as unmatched.
-- **Outcomes choose no pair (4, 10).** The outcome's column has no other use. For the same children
+- **Outcomes choose no pair (4).** The outcome's column has no other use. For the same children
   in the same order, the pairs are the same whatever the outcomes are, and whichever are blank. That
   the order makes no difference, as when a file is sorted by outcome, is only tested.
 - **Tightening (6).** Each round drops a twentieth of the first round's pairs, or with `--aim` a
@@ -197,13 +197,13 @@ Who is paired:
   it drops are the farthest, or lean most, is only tested.
 
 The estimate:
-- **Which pairs it uses (10, 11).** It uses the pairs that have both outcomes, each once, or with
+- **Which pairs it uses (4, 5).** It uses the pairs that have both outcomes, each once, or with
   `--aim`, what's left when those are tightened again. So a blank outcome can change which are used,
   but an outcome's value can't.
-- **Only if balanced (5, 11).** There's an estimate exactly when the pairs are enough and balanced,
+- **Only if balanced (5).** There's an estimate exactly when the pairs are enough and balanced,
   and so are the ones that it would use. Balance is step 3 of the method, for every background column
   and category. It's worked out exactly, from the paired children's cells as read to six places.
-- **Few values (14).** No report or estimate rests on a category column of more than 50 values. That
+- **Few values (10).** No report or estimate rests on a category column of more than 50 values. That
   a file with no such column isn't refused for one is only tested.
 - **Close shares.** In the pairs that it uses, the two groups' shares in any category differ by at
   most half of `--max-gap`: 5 percentage points at 0.1.
@@ -216,13 +216,13 @@ The report and the pairs file, which are both made from these same results:
   or without `--unmatched`. It can depend on which of them are blank.
 - **Hidden bias (7).** A report with an estimate ends with that estimate's section on hidden bias.
   What the section says is only tested.
-- **Paired and unmatched (12).** Each participant is in just one of the two groups that `--unmatched`
+- **Paired and unmatched (9).** Each participant is in just one of the two groups that `--unmatched`
   compares, once, and no nonparticipant is in either. They're the paired and the unmatched of rule 3.
   Each average is of that group's cells that aren't blank. The gaps are only tested.
-- **One more section (13).** Given the same results, the report with `--unmatched` is the report
+- **One more section (9).** Given the same results, the report with `--unmatched` is the report
   without it, with that section put in after Backgrounds. That the flag doesn't change the results or
   the pairs file is only tested.
-- **`--pairs` is checked first (9).** No file is written unless it has passed a check, and no report
+- **`--pairs` is checked first (8).** No file is written unless it has passed a check, and no report
   is printed if the check fails. That the check refuses the right files, and so keeps your data safe,
   is only tested. It can't see a change that another program makes just before the write.
 
@@ -235,10 +235,10 @@ outcomes, and compare the command's output with a plain reading that shares none
 - Reading the options and the file: that every row becomes one child with that row's cells, and that
   the order of the rows makes no difference. Refusing a number column that's too small to read.
   That two stray quotes, in any cells below the header, never lose a child. That no file is refused
-  for the heading of a column that isn't used (16).
+  for the heading of a column that isn't used (12).
 - The likelihoods, against known odds and the equations of the best fit.
 - That the closest pairs are made first and none is missed, against a plain search, and that equally
-  close ones go by the hash. That the order of the options and the units don't change them (15).
+  close ones go by the hash. That the order of the options and the units don't change them (11).
 - Which pairs `--aim` drops, in both tightenings, against a plain reading in whole numbers. That it
   rescues small studies, and that with no rare category it doesn't give an effect to a club that does
   nothing.
