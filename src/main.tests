@@ -1010,3 +1010,37 @@ test "a repeated heading is ignored if it isn't used, and named if it is" with s
     expect_refusal(twice, "-n prior", "more than one column is named prior")
   })
 }
+
+test "a spreadsheet's export is read, with its own headings and ways to say yes" with scenarios {
+  columns = "--id Pupil --school Site --joined 'In club' --outcome Mark"
+  options = "{columns} --number prior --category lunch --min-pairs 6"
+  with_tool(() => expect_report(case_file("exported.csv"), options, "exported.txt", 0))
+}
+
+test "an id that's repeated but for its spaces is refused" with scenarios {
+  input = case_file("six_schools.csv") + " p2 ,s9,no,48,free,50\n"
+  message = "line 14, column id: an earlier row has the same id"
+  with_tool(() => expect_refusal(input, small_options, message))
+}
+
+test "the outcome can't be a background too" with scenarios {
+  input = case_file("six_schools.csv")
+  message = "column outcome is used for two things"
+  with_tool(() => expect_refusal(input, "-n prior -n outcome --min-pairs 6", message))
+}
+
+test "a withheld report gives its reason" with scenarios {
+  (name, options) = each(
+    ("all_joined", "-n prior -c lunch"),
+    ("spreads_differ", "-n prior --min-pairs 6"),
+    ("few_outcomes", "-n prior -c lunch --min-pairs 6 --unmatched"),
+    ("blank_upsets_balance", "-n prior -c lunch --min-pairs 6"),
+  )
+
+  with_tool(() => expect_report(case_file("{name}.csv"), options, "{name}.txt", 1))
+}
+
+test "a paired id that a spreadsheet would run as a formula is marked" with scenarios {
+  input = case_file("formula_id.csv")
+  with_tool(() => expect_report(input, "-n prior --pairs /dev/stdout", "formula_id.txt", 1))
+}
