@@ -1,3 +1,4 @@
+import ./balance { GapLimit }
 import ./roster { Child }
 
 // Sorts pairs by their lean on the widest of some number columns, which each have the participants'
@@ -19,7 +20,10 @@ fn order_of(columns: [(List<Number>, List<Number>)], limit: GapLimit = 0.1) -> L
   joined = Group(children, pairs.map(pair => pair.participant))
   others = Group(children, pairs.map(pair => pair.nonparticipant))
   measures = List.filled_by(columns.size, column => Measure.number(column))
-  by_lean(pairs, joined, others, measures, limit).reversed().map(pair => Int(pair.participant))
+  comparisons = measures.map(measure => balance.compare_on(measure, joined, others, limit))
+  by_lean(pairs, joined, others, measures, comparisons)
+    .reversed()
+    .map(pair => Int(pair.participant))
 }
 
 test "on averages, the pairs that favor the higher group most go first" {

@@ -12,7 +12,14 @@ pub type Hundredths = Decimal(2)
 // the groups comparable.
 pub type GapLimit = Hundredths where 0 <= it <= 0.25, "must be from 0 to 0.25"
 
-pub type Verdict = balanced | averages_differ | spreads_differ | ranks_differ | no_values
+// Two groups that aren't balanced get the first test that they fail, in this order.
+pub type Verdict =
+  | balanced
+  | no_values
+  | averages_differ
+  | spreads_differ
+  | rank_averages_differ
+  | rank_spreads_differ
 
 // The rule, as README.md gives it. To keep to whole numbers, each average is multiplied by both
 // groups' sizes, and each variance by the square of that.
@@ -52,11 +59,11 @@ spec fn numbers_are_alike(a: [Number], b: [Number], limit: GapLimit) -> Bool {
 }
 
 // One group's values of one measure, in millionths.
-type Sums { values: ProofOnly<List<Number>>, count: Size, total: i128, squares: i128 }
+pub type Sums { values: ProofOnly<List<Number>>, count: Size, total: i128, squares: i128 }
   claim @count == @values.size
   claim @total == total(@values) and @squares == total_of_squares(@values)
 
-fn Sums.new(values: [Number]) -> Sums {
+pub fn Sums.new(values: [Number]) -> Sums {
   claim result.values == values
 
   Sums {
@@ -68,9 +75,9 @@ fn Sums.new(values: [Number]) -> Sums {
 }
 
 // Two groups' averages and variances, scaled as in the rule above.
-type Scaled { gap: Integer, first_variance: Integer, second_variance: Integer }
+pub data Scaled { gap: Integer, first_variance: Integer, second_variance: Integer }
 
-fn Scaled.new(first: Sums, second: Sums) -> Scaled {
+pub fn Scaled.new(first: Sums, second: Sums) -> Scaled {
   Scaled {
     gap: first.average_beside(second).sub(second.average_beside(first)),
     first_variance: first.variance_beside(second),
@@ -217,7 +224,7 @@ spec fn one_if(condition: Bool) -> Number {
   if condition { 1 } else { 0 }
 }
 
-fn values_of(measure: Measure, children: [Child], members: [Size]) -> List<Number> {
+pub fn values_of(measure: Measure, children: [Child], members: [Size]) -> List<Number> {
   claim result == cells_of(measure, children, members)
 
   members.filter_map(member => measure.value(children[member]))
@@ -308,11 +315,13 @@ fn compare_numbers(a: [Number], b: [Number], limit: GapLimit) -> Comparison {
   comparison = compare(a, b, limit, compares_spreads: true)
   if comparison.verdict is not :balanced { return comparison }
   (first, second) = ranks.of_groups(a, b)
-  if compare(first, second, limit, compares_spreads: true).verdict is :balanced {
-    return comparison
+  verdict = match compare(first, second, limit, compares_spreads: true).verdict {
+    :averages_differ => Verdict.rank_averages_differ
+    :spreads_differ => Verdict.rank_spreads_differ
+    other => other
   }
 
-  Comparison { ..comparison, verdict: :ranks_differ }
+  Comparison { ..comparison, verdict }
 }
 
 // Balance doesn't depend on the order of either group.
@@ -429,39 +438,6 @@ pub fn have_one_average(measure: Measure, first: Group, second: Group) -> Bool {
 fn Group.sums_on(self, measure: Measure) -> Sums {
   if measure is :category(column, value) { return @sums_in(column, value) }
   Sums(values_of(measure, @children, @members))
-}
-
-pub type Test = averages | spreads
-
-// A test that two groups fail, with the values or the ranks that it compared. `higher` is of the
-// group whose average or spread is the greater.
-pub data Failure { test: Test, higher: List<Number>, lower: List<Number> }
-
-// The tests are in this order: averages, spreads, the ranks' averages and the ranks' spreads.
-pub fn first_failure(measure: Measure, first: Group, second: Group, limit: GapLimit) -> Failure? {
-  a = values_of(measure, first.children, first.members)
-  b = values_of(measure, second.children, second.members)
-  if measure is not :number(_) { return failure_of(a, b, limit, compares_spreads: false) }
-  if failure_of(a, b, limit, compares_spreads: true) is some(failure) { return failure }
-  (first_ranks, second_ranks) = ranks.of_groups(a, b)
-  failure_of(first_ranks, second_ranks, limit, compares_spreads: true)
-}
-
-fn failure_of(a: [Number], b: [Number], limit: GapLimit, compares_spreads: Bool) -> Failure? {
-  scaled = Scaled(Sums(a), Sums(b))
-  (test, sign) = if scaled.averages_differ(limit) {
-    (Test.averages, scaled.gap.sign())
-  } else if compares_spreads and scaled.spreads_differ() {
-    (Test.spreads, scaled.first_variance.compare(scaled.second_variance))
-  } else {
-    return none
-  }
-
-  if sign > 0 {
-    Failure { test, higher: a, lower: b }
-  } else {
-    Failure { test, higher: b, lower: a }
-  }
 }
 
 spec fn is_yes_or_no(group: [Number]) -> Bool {

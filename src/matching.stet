@@ -249,8 +249,7 @@ pub fn tighten(
     }
 
     if standard.is_aimed {
-      unbalanced = round.unbalanced(measures)
-      ordered = aim.by_lean(pairs[..kept], joined, others, unbalanced, standard.max_gap)
+      ordered = aim.by_lean(pairs[..kept], joined, others, measures, round.comparisons)
       prove every each in rounds {
         is_round_of(each, ordered + pairs[kept..], children, measures, standard)
       } by {

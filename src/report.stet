@@ -219,11 +219,12 @@ fn average_cell(average: F64?, style: Style) -> Text {
 }
 
 table verdict_words(verdict: Verdict) -> Str {
-  :balanced        => "balanced"
-  :averages_differ => "AVERAGES DIFFER"
-  :spreads_differ  => "SPREADS DIFFER"
-  :ranks_differ    => "RANKS DIFFER"
-  :no_values       => "NO VALUES"
+  :balanced             => "balanced"
+  :averages_differ      => "AVERAGES DIFFER"
+  :spreads_differ       => "SPREADS DIFFER"
+  :rank_averages_differ => "RANKS DIFFER"
+  :rank_spreads_differ  => "RANKS DIFFER"
+  :no_values            => "NO VALUES"
 }
 
 fn finding(roster: Roster, analyzed: Analysis, standard: Standard) -> Text {
