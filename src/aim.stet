@@ -1,9 +1,12 @@
 // Finds the pairs that do the most to keep a measure out of balance.
-import ./balance { Comparison, Group, Scaled, Sums, Verdict }
+import big
+import ./balance { Comparison, Verdict }
+import ./group { Group }
 import ./measure { Measure }
 import ./number { Number }
 import ./pairing { Pair }
 import ./ranks
+import ./sums { Scaled, Sums }
 
 // Puts last the pairs that lean most on the widest unbalanced measure. Among equal leans, the
 // farthest is last. The groups are the pairs' two sides, in the same order, and there's a
@@ -40,7 +43,7 @@ fn widest_unbalanced(
 ) -> Int {
   var unbalanced = List.filled_by(measures.size, at => at)
   unbalanced.retain(at => comparisons[at].verdict is not :balanced)
-  gaps = unbalanced.map(at => balance.gap_on(measures[at], joined, others))
+  gaps = unbalanced.map(at => gap_on(measures[at], joined, others))
   var best = 0
   for at, gap in gaps {
     if gap.is_wider_than(gaps[best]) { best = at }
@@ -51,8 +54,7 @@ fn widest_unbalanced(
 
 // Whole numbers that are in just the same order as the pairs' leans on the test that failed.
 fn leans_on(measure: Measure, failed: Verdict, joined: Group, others: Group) -> List<i128> {
-  var a = balance.values_of(measure, joined.children, joined.members)
-  var b = balance.values_of(measure, others.children, others.members)
+  var a = joined.values_on(measure), b = others.values_on(measure)
   if failed is :rank_averages_differ | :rank_spreads_differ { (a, b) = ranks.of_groups(a, b) }
 
   // The sign says which group is the higher.
@@ -74,4 +76,21 @@ fn spread_scores(group: [Number]) -> List<i128> {
   values = value_scores(group)
   total = values.sum()
   values.map(value => value * (value * values.size - 2 * total))
+}
+
+// How far apart two groups' averages are in standard deviations, as an exact ratio. Floats would
+// tell equal gaps apart, such as those of one score in two units.
+type Gap { squared: big.Integer, variances: big.Integer }
+
+fn gap_on(measure: Measure, first: Group, second: Group) -> Gap {
+  scaled = Scaled(first.sums_on(measure), second.sums_on(measure))
+  Gap {
+    squared: scaled.gap.mul(scaled.gap),
+    variances: scaled.first_variance.add(scaled.second_variance),
+  }
+}
+
+// A gap between groups that don't vary is wider than any but another such.
+fn Gap.is_wider_than(self, other: Gap) -> Bool {
+  @squared.mul(other.variances).compare(other.squared.mul(@variances)) > 0
 }

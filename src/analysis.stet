@@ -1,6 +1,7 @@
 // Matches the children, and only then decides whether their outcomes may be compared.
 import ./balance
 import ./effect { Effect, PairOutcomes }
+import ./group
 import ./ids
 import ./matching { Check, Matching, Standard, Tightening }
 import ./measure
@@ -86,8 +87,8 @@ pub proof fn compared_shares_are_close(
   spec children = input.roster.children
   claim if analyze(input, standard) returns analyzed and analyzed.finding is :shown(_) {
     pairs = selected_pairs(analyzed.selection)
-    joined = pairs.count(pair => balance.is_in(children, pair.participant, column, value))
-    others = pairs.count(pair => balance.is_in(children, pair.nonparticipant, column, value))
+    joined = pairs.count(pair => group.is_in(children, pair.participant, column, value))
+    others = pairs.count(pair => group.is_in(children, pair.nonparticipant, column, value))
     200 * (joined - others).abs() <= pairs.size * standard.max_gap.units
   }
 

@@ -1,7 +1,8 @@
 // Compares the participants who were paired with those who weren't. It comes after the analysis,
 // and so can't change it.
 import ./analysis { Analysis }
-import ./balance { Figures, Group }
+import ./figures { Figures }
+import ./group { Group }
 import ./matching { Matching, Standard }
 import ./number { Number }
 import ./study { Study }
@@ -27,13 +28,13 @@ pub fn of_analysis(input: Study, analyzed: Analysis, outcome_name: Str) -> Contr
 
   // These averages would give away some of what's withheld.
   outcome = if analyzed.finding is :shown(_) {
-    balance.figures_of(outcomes_of(input, paired.members), outcomes_of(input, left.members))
+    figures.of_values(outcomes_of(input, paired.members), outcomes_of(input, left.members))
   } else {
     Figures { first_average: none, second_average: none, gap: none }
   }
 
   Contrast {
-    backgrounds: matched.measures.map(measure => balance.figures_on(measure, paired, left)),
+    backgrounds: matched.measures.map(measure => figures.on_measure(measure, paired, left)),
     outcome_name,
     outcome,
   }
@@ -52,16 +53,16 @@ spec fn unmatched_in(matched: Matching) -> [Size] {
 
 spec fn compares_backgrounds(rows: [Figures], input: Study, matched: Matching) -> Bool {
   rows.size == matched.measures.size and every at, measure in matched.measures {
-    balance.are_figures_of(
+    figures.are_figures_of(
       rows[at],
-      balance.cells_of(measure, input.roster.children, paired_in(matched)),
-      balance.cells_of(measure, input.roster.children, unmatched_in(matched)),
+      group.cells_of(measure, input.roster.children, paired_in(matched)),
+      group.cells_of(measure, input.roster.children, unmatched_in(matched)),
     )
   }
 }
 
 spec fn compares_outcomes(row: Figures, input: Study, matched: Matching) -> Bool {
-  balance.are_figures_of(
+  figures.are_figures_of(
     row,
     outcome_cells(input, paired_in(matched)),
     outcome_cells(input, unmatched_in(matched)),

@@ -1,8 +1,9 @@
 // Pairs the children, and tightens the matching until it's balanced or too few pairs remain. It's
 // given only the roster, so it can't see an outcome.
 import ./aim
-import ./balance { Comparison, GapLimit, Group }
+import ./balance { Comparison, GapLimit }
 import ./distance { Ruler }
+import ./group { Group }
 import ./likelihood
 import ./measure { Measure }
 import ./pairing { Candidates, Pair }
@@ -267,9 +268,9 @@ pub fn tighten(
 // All the participants and all the others have just the same average of every measure.
 spec fn say_nothing(measures: [Measure], children: [Child]) -> Bool {
   every each in measures {
-    balance.averages_are_equal(
-      balance.cells_of(each, children, positions_of(children, true)),
-      balance.cells_of(each, children, positions_of(children, false)),
+    group.averages_are_equal(
+      group.cells_of(each, children, positions_of(children, true)),
+      group.cells_of(each, children, positions_of(children, false)),
     )
   }
 }
@@ -328,7 +329,7 @@ pub fn match_children(roster: Roster, standard: Standard) -> Matching {
 
   // If the backgrounds say nothing about joining, the log odds differ only by rounding and by the
   // regression's pull. In standard deviations, that would look like a real spread.
-  says_nothing = measures.all(each => balance.have_one_average(each, joined, others))
+  says_nothing = measures.all(each => group.have_one_average(each, joined, others))
   guide = if says_nothing { fit.flattened() } else { fit }
   scores = profile.standard_scores(guide.log_odds)
 

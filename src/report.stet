@@ -1,9 +1,10 @@
 // The report that the command prints.
 import unicode
 import ./analysis { Analysis, Estimate }
-import ./balance { Figures, Verdict }
+import ./balance { Verdict }
 import ./contrast { Contrast }
 import ./effect { Effect }
+import ./figures { Figures }
 import ./matching { Check, Matching, Standard }
 import ./measure { Measure }
 import ./roster { Roster }
