@@ -19,23 +19,7 @@ const club_columns = "-n prior_score -n absences -c grade -c lunch"
 const tiny = "id,school,joined,prior,outcome\na,Oak,yes,1,5\nb,Oak,no,1,3\n"
 
 // Six participants who each have a twin, and one more nonparticipant.
-const six_twins = """
-  id,school,joined,prior,outcome
-  p1,Oak,yes,40,46
-  p2,Oak,yes,45,52
-  p3,Oak,yes,50,54
-  p4,Oak,yes,55,62
-  p5,Oak,yes,60,61
-  p6,Oak,yes,65,70
-  n1,Oak,no,40,44
-  n2,Oak,no,45,49
-  n3,Oak,no,50,53
-  n4,Oak,no,55,58
-  n5,Oak,no,60,62
-  n6,Oak,no,65,67
-  n7,Oak,no,80,82
-
-  """
+fn six_twins() -> Text { case_file("six_twins.csv") }
 
 fn with_tool(scene: fn()) {
   scenarios.run(main, autostart: false, files: [("tiny.csv", tiny)], scene)
@@ -146,54 +130,24 @@ const earlier_pairs = pairs_header + "\nOak,p9,0.5000,n9,0.5000,paired\n"
 
 test "--pairs can't overwrite an input that came through a pipe" with scenarios {
   with_tool(() => {
-    write_file("club.csv", six_twins)
-    run = run_command("- -n prior --min-pairs 6 --pairs club.csv", input: six_twins)
+    write_file("club.csv", six_twins())
+    run = run_command("- -n prior --min-pairs 6 --pairs club.csv", input: six_twins())
     expect run.exit_code == 2 and run.stdout == "" and run.stderr.contains("--pairs")
-    expect read_file("club.csv") == six_twins
+    expect read_file("club.csv") == six_twins()
   })
 }
 
 test "--pairs replaces an earlier list of pairs, or an empty file" with scenarios {
-  matched = """
-      round  pairs  out of balance  widest gap
-          1      6               0
-
-    Participants: 6 of 13 children
-      6  paired
-      0  unmatched
-
-    Backgrounds
-                all     all     gap  paired  paired    gap
-             joined  others   in SD  joined  others  in SD
-      prior   52.50   56.43  -0.368   52.50   52.50  0.000  balanced
-
-    """
-
-  shown = """
-
-    Outcome
-      Participants average 57.50, and their matches 55.50.
-      Difference: +2.00 (95% interval -0.18 to +4.18)
-      This speaks for 6 of the 6 participants.
-      With fewer than 30 pairs whose outcomes differ, the interval and the hidden bias are only rough.
-      A plain comparison of all the children would have said -1.79.
-
-    Hidden bias
-      Something unmeasured may give one child of a pair gamma times the other's odds of joining.
-      The difference could be chance even with no hidden bias.
-      A gamma of 13.00 could account for all of it.
-
-    """
-
-  withheld = "\nThe effect estimate is withheld\n  There are too few pairs: 6, and 7 are needed.\n"
   with_tool(() => {
-    write_file("club.csv", six_twins)
     write_file("old.csv", earlier_pairs)
     write_file("empty.csv", "")
-    expect run_command("club.csv -n prior --min-pairs 6 --pairs old.csv")
-      == CommandResult { stdout: title_for(6) + matched + shown }
-    expect run_command("club.csv -n prior --min-pairs 7 --pairs empty.csv")
-      == CommandResult { exit_code: 1, stdout: title_for(7) + matched + withheld }
+    expect_report(six_twins(), "-n prior --min-pairs 6 --pairs old.csv", "six_twins.txt", 0)
+    expect_report(
+      six_twins(),
+      "-n prior --min-pairs 7 --pairs empty.csv",
+      "six_twins_withheld.txt",
+      1,
+    )
 
     for name in ["old.csv", "empty.csv"] {
       pairs_file = read_file(name) else panic("the file was written")
@@ -246,194 +200,28 @@ test "whatever fails, the pairs file is the old one or the new one" with scenari
   })
 }
 
-// The first line of a report at the default --max-gap.
-fn title_for(min_pairs: Int) -> Text {
-  "Tightening, until no gap is over 0.10 standard deviations (SD), with at least {min_pairs} pairs\n"
-}
-
 test "two children aren't paired because both of their scores are blank" with scenarios {
-  matched = """
-      round  pairs  out of balance  widest gap
-          1      6               0
-
-    Participants: 7 of 15 children
-      6  paired
-      1  unmatched
-           1 had a blank background number
-
-    Backgrounds
-                         all     all     gap  paired  paired    gap
-                      joined  others   in SD  joined  others  in SD
-      prior            52.50   56.43  -0.368   52.50   52.50  0.000  balanced
-      prior is blank   14.3%   12.5%   0.052    0.0%    0.0%  0.000  balanced
-
-    """
-
+  input = six_twins() + "p7,Oak,yes,,35\nn8,Oak,no,,86\n"
   with_tool(() => {
-    write_file("club.csv", six_twins + "p7,Oak,yes,,35\nn8,Oak,no,,86\n")
-    shown = """
-
-      Outcome
-        Participants average 57.50, and their matches 55.50.
-        Difference: +2.00 (95% interval -0.18 to +4.18)
-        This speaks for 6 of the 7 participants.
-        With fewer than 30 pairs whose outcomes differ, the interval and the hidden bias are only rough.
-        A plain comparison of all the children would have said -8.34.
-
-      Hidden bias
-        Something unmeasured may give one child of a pair gamma times the other's odds of joining.
-        The difference could be chance even with no hidden bias.
-        A gamma of 13.00 could account for all of it.
-
-      """
-
-    expect run_command("club.csv -n prior --min-pairs 6")
-      == CommandResult { stdout: title_for(6) + matched + shown }
-
-    withheld =
-      "\nThe effect estimate is withheld\n  There are too few pairs: 6, and 7 are needed.\n"
-    expect run_command("club.csv -n prior --min-pairs 7")
-      == CommandResult { exit_code: 1, stdout: title_for(7) + matched + withheld }
+    expect_report(input, "-n prior --min-pairs 6", "two_blanks.txt", 0)
+    expect_report(input, "-n prior --min-pairs 7", "two_blanks_withheld.txt", 1)
   })
 }
 
 test "a blank number is the first reason to be unmatched, and a blank category is none"
     with scenarios {
-  rows = """
-    id,school,joined,prior,absences,iep,outcome
-    p1,Oak,yes,40,2,,46
-    p2,Oak,yes,50,5,Y,52
-    p3,Oak,yes,55,,,54
-    p4,Elm,yes,,3,,62
-    p5,Elm,yes,60,1,,61
-    p6,Ash,yes,45,4,,70
-    n1,Oak,no,40,2,,44
-    n2,Oak,no,50,5,Y,49
-    n3,Oak,no,55,,,53
-    n4,Ash,no,45,,,58
-    n5,Oak,no,75,0,,77
-
-    """
-
-  stdout = """
-    school,participant,likelihood,match,match_likelihood,status
-    Ash,p6,0.8500,,,no_close_match
-    Elm,p4,0.9674,,,blank_number
-    Elm,p5,0.4813,,,alone_at_school
-    Oak,p1,0.5888,n1,0.5888,paired
-    Oak,p2,0.5240,n2,0.5240,paired
-    Oak,p3,0.3649,,,blank_number
-    Tightening, until no gap is over 0.10 standard deviations (SD), with at least 30 pairs
-      round  pairs  out of balance  widest gap
-          1      2               0
-
-    Participants: 6 of 11 children
-      2  paired
-      4  unmatched
-           2 had a blank background number
-           1 had no nonparticipant at their school
-           1 had no close nonparticipant left
-
-    Backgrounds
-                            all     all     gap  paired  paired    gap
-                         joined  others   in SD  joined  others  in SD
-      prior               50.00   53.00  -0.303   45.00   45.00  0.000  balanced
-      prior is blank      16.7%    0.0%   0.632    0.0%    0.0%  0.000  balanced
-      absences             3.00    2.33   0.378    3.50    3.50  0.000  balanced
-      absences is blank   16.7%   40.0%  -0.536    0.0%    0.0%  0.000  balanced
-      iep is blank        83.3%   80.0%   0.086   50.0%   50.0%  0.000  balanced
-      iep = Y             16.7%   20.0%  -0.086   50.0%   50.0%  0.000  balanced
-
-    The effect estimate is withheld
-      There are too few pairs: 2, and 30 are needed.
-
-    """
-
-  with_tool(() => {
-    write_file("club.csv", rows)
-    expect run_command("club.csv -n prior -n absences -c iep --pairs /dev/stdout")
-      == CommandResult { exit_code: 1, stdout }
-  })
+  options = "-n prior -n absences -c iep --pairs /dev/stdout"
+  with_tool(() => expect_report(case_file("blank_cells.csv"), options, "blank_cells.txt", 1))
 }
 
 test "a background that's too small to read isn't called balanced" with scenarios {
-  rows = """
-    id,school,joined,dose,outcome
-    p1,Oak,yes,0.0000004,71
-    n1,Oak,no,0.0000001,62
-    p2,Oak,yes,0.0000004,72
-    n2,Oak,no,0.0000001,64
-    p3,Oak,yes,0.0000004,73
-    n3,Oak,no,0.0000001,66
-    p4,Oak,yes,0.0000004,74
-    n4,Oak,no,0.0000001,68
-    p5,Oak,yes,0.0000004,75
-    n5,Oak,no,0.0000001,70
-    p6,Oak,yes,0.0000004,76
-    n6,Oak,no,0.0000001,72
-
-    """
-
-  with_tool(() => {
-    write_file("club.csv", rows)
-    run = run_command("club.csv -n dose --min-pairs 6")
-    expect run.exit_code == 2 and run.stdout == ""
-    expect run.stderr.contains("dose") and run.stderr.contains("rescale")
-  })
+  message = "every number in column dose rounds to 0 at six places, so rescale it"
+  with_tool(() => expect_refusal(case_file("small_doses.csv"), "-n dose --min-pairs 6", message))
 }
 
 test "a column of zeros is accepted, and so is a tiny value among ordinary ones" with scenarios {
-  rows = """
-    id,school,joined,z,moves,outcome
-    p1,Oak,yes,-1,0,46
-    n1,Oak,no,-1,0.0,44
-    p2,Oak,yes,-0.5,0,52
-    n2,Oak,no,-0.5,0.0,49
-    p3,Oak,yes,1.2e-17,0,54
-    n3,Oak,no,1.2e-17,0.0,53
-    p4,Oak,yes,0.5,0,62
-    n4,Oak,no,0.5,0.0,58
-    p5,Oak,yes,1,0,61
-    n5,Oak,no,1,0.0,62
-    p6,Oak,yes,1.5,0,70
-    n6,Oak,no,1.5,0.0,67
-    n7,Oak,no,3,0,82
-
-    """
-
-  stdout = """
-    Tightening, until no gap is over 0.10 standard deviations (SD), with at least 6 pairs
-      round  pairs  out of balance  widest gap
-          1      6               0
-
-    Participants: 6 of 13 children
-      6  paired
-      0  unmatched
-
-    Backgrounds
-                all     all     gap  paired  paired    gap
-             joined  others   in SD  joined  others  in SD
-      z        0.25    0.64  -0.368    0.25    0.25  0.000  balanced
-      moves    0.00    0.00   0.000    0.00    0.00  0.000  balanced
-
-    Outcome
-      Participants average 57.50, and their matches 55.50.
-      Difference: +2.00 (95% interval -0.18 to +4.18)
-      This speaks for 6 of the 6 participants.
-      With fewer than 30 pairs whose outcomes differ, the interval and the hidden bias are only rough.
-      A plain comparison of all the children would have said -1.79.
-
-    Hidden bias
-      Something unmeasured may give one child of a pair gamma times the other's odds of joining.
-      The difference could be chance even with no hidden bias.
-      A gamma of 13.00 could account for all of it.
-
-    """
-
-  with_tool(() => {
-    write_file("club.csv", rows)
-    expect run_command("club.csv -n z -n moves --min-pairs 6") == CommandResult { stdout }
-  })
+  options = "-n z -n moves --min-pairs 6"
+  with_tool(() => expect_report(case_file("zeros.csv"), options, "zeros.txt", 0))
 }
 
 fn run_on(sample: Drawn, flags: Str = "") -> Printed {
@@ -848,19 +636,8 @@ test "--unmatched allows for an empty group, blank cells and small numbers" with
 
 test "--unmatched shows the backgrounds but no outcome, if the estimate is withheld"
     with scenarios {
-  with_tool(() => {
-    run = run_command("- -n prior --unmatched", input: six_twins + "p7,Elm,yes,30,35\n")
-    expect run.exit_code == 1 and run.stdout.ends_with("""
-      Paired and unmatched participants
-                 paired  unmatched  gap in SD
-        prior     52.50      30.00      3.726
-        outcome       -          -          -
-
-      The effect estimate is withheld
-        There are too few pairs: 6, and 30 are needed.
-
-      """)
-  })
+  input = six_twins() + "p7,Elm,yes,30,35\n"
+  with_tool(() => expect_report(input, "-n prior --unmatched", "unmatched_withheld.txt", 1))
 }
 
 // Returns the output with --unmatched.

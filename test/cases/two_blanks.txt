@@ -1,0 +1,26 @@
+Tightening, until no gap is over 0.10 standard deviations (SD), with at least 6 pairs
+  round  pairs  out of balance  widest gap
+      1      6               0
+
+Participants: 7 of 15 children
+  6  paired
+  1  unmatched
+       1 had a blank background number
+
+Backgrounds
+                     all     all     gap  paired  paired    gap
+                  joined  others   in SD  joined  others  in SD
+  prior            52.50   56.43  -0.368   52.50   52.50  0.000  balanced
+  prior is blank   14.3%   12.5%   0.052    0.0%    0.0%  0.000  balanced
+
+Outcome
+  Participants average 57.50, and their matches 55.50.
+  Difference: +2.00 (95% interval -0.18 to +4.18)
+  This speaks for 6 of the 7 participants.
+  With fewer than 30 pairs whose outcomes differ, the interval and the hidden bias are only rough.
+  A plain comparison of all the children would have said -8.34.
+
+Hidden bias
+  Something unmeasured may give one child of a pair gamma times the other's odds of joining.
+  The difference could be chance even with no hidden bias.
+  A gamma of 13.00 could account for all of it.
