@@ -11,59 +11,69 @@ import ./plain_aim { Target }
 import ./plain_contrast
 import ./printed { Printed }
 
-const club: [u8] = embed "../examples/club.csv"
-const club_report: [u8] = embed "../examples/club.txt"
-const small_club: [u8] = embed "../examples/small_club.csv"
-const club_columns = "-n prior_score -n absences -c grade -c lunch"
+pub const club: [u8] = embed "../examples/club.csv"
 
-const tiny = "id,school,joined,prior,outcome\na,Oak,yes,1,5\nb,Oak,no,1,3\n"
+pub const club_report: [u8] = embed "../examples/club.txt"
+
+pub const club_columns = "-n prior_score -n absences -c grade -c lunch"
+
+pub const small_club: [u8] = embed "../examples/small_club.csv"
+
+pub const small_options = "-n prior -c lunch --min-pairs 6"
+
+pub const tiny = "id,school,joined,prior,outcome\na,Oak,yes,1,5\nb,Oak,no,1,3\n"
+
+// Studies, and the reports that the owner expects of them.
+const cases = embed "../test/cases/"
+
+pub fn case_file(name: Str) -> Text {
+  (_, contents) = cases.first_where(each => each.0 == name) else panic("the case has that file")
+  contents.utf8_lossy()
+}
 
 // Six participants who each have a twin, and one more nonparticipant.
-fn six_twins() -> Text { case_file("six_twins.csv") }
+pub fn six_twins() -> Text { case_file("six_twins.csv") }
 
-fn with_tool(scene: fn()) {
+pub fn small_club_with_blanks() -> Text {
+  small_club.utf8_lossy()
+    .replace("p4,Oak,yes,61.3,free,61", "p4,Oak,yes,61.3,free,")
+    .replace("n28,Oak,no,57.8,free,54", "n28,Oak,no,57.8,free,")
+}
+
+pub fn with_tool(scene: fn()) {
   scenarios.run(main, autostart: false, files: [("tiny.csv", tiny)], scene)
 }
 
-fn refusal(message: Str) -> CommandResult {
+pub fn refusal(message: Str) -> CommandResult {
   CommandResult { exit_code: 2, stderr: "pairup: {message}\n" }
 }
 
-test "reads a file or standard input" with scenarios {
-  with_tool(() => {
-    expect run_command("tiny.csv -n prior").stdout.contains("Participants: 1 of 2 children\n")
-    expect run_command("- -n prior", input: tiny) == run_command("tiny.csv -n prior")
-  })
+pub fn expect_report(input: Str, options: Str, report_name: Str, exit_code: Int) {
+  expect run_command("- {options}", input: input)
+    == CommandResult { exit_code, stdout: case_file(report_name) }
 }
 
-test "input that can't be used is refused with a reason" with scenarios {
-  with_tool(() => {
-    expect run_command("x -n prior") == refusal("\"x\": no such file or folder")
-    expect run_command("tiny.csv -n age") == refusal("there's no column named age")
-    expect run_command("tiny.csv -n outcome") == refusal("column outcome is used for two things")
-    expect run_command("- -n prior", input: tiny + "c,Oak,maybe,1,2\n")
-      == refusal("line 4, column joined: expected yes or no, true or false, or 1 or 0")
-    expect run_command("- -n prior", input: tiny + "c,Oak\n")
-      == refusal("line 4: a row has a different number of cells than the header")
-
-    write_file("latin.csv", [u8(0xe9)])
-    expect run_command("latin.csv -n prior") == refusal("the file isn't UTF-8 text")
-  })
+pub fn run_on(sample: Drawn, flags: Str = "") -> Printed {
+  run = run_command("- {sample.options()} --pairs pairs.csv {flags}".trim(), input: sample.file())
+  expect run.stderr == ""
+  pairs_file = read_file("pairs.csv") else panic("the file was written")
+  Printed { exit_code: run.exit_code, report: run.stdout, pairs_file }
 }
 
-test "a background column has to be named" with scenarios {
+// Calls `check` on the first five drawn studies that should end this way.
+pub fn for_studies_ending(ending: Ending, check: fn(Drawn, Printed)) {
   with_tool(() => {
-    run = run_command("tiny.csv")
-    expect run.exit_code == 2 and run.stderr.contains("name a background column")
-  })
-}
+    var studies = 0
+    for seed in 0..200 {
+      sample = Drawn(seed)
+      output = run_on(sample)
+      if plain.ending_of(sample, plain.couples_in(sample, output)) != ending { continue }
+      check(sample, output)
+      studies += 1
+      if studies == 5 { break }
+    }
 
-test "the standard can't be set so low that it means nothing" with scenarios {
-  with_tool(() => {
-    run = run_command(
-      "tiny.csv -n prior " + each("--max-gap 0.26", "--max-gap -1", "--min-pairs 5")
-    )
-    expect run.exit_code == 2 and run.stdout == "" and run.stderr.contains("must be")
+    expect studies == 5
   })
 }
 
@@ -75,16 +85,6 @@ test "the example's report" with scenarios {
   })
 }
 
-test "the columns can have other names" with scenarios {
-  with_tool(() => {
-    renamed = tiny.replace("id,school,joined,prior,outcome", "pupil,site,club,prior,mark")
-    expect run_command(
-      "- -n prior --id pupil --school site --joined club --outcome mark",
-      input: renamed,
-    ) == run_command("tiny.csv -n prior")
-  })
-}
-
 test "a withheld report exits with 1, and is the same whatever the outcomes are" with scenarios {
   rows = made_up.rows(1, 300, effect: 4.0)
   changed = rows.map(row => Row { ..row, outcome: "7" })
@@ -93,110 +93,6 @@ test "a withheld report exits with 1, and is the same whatever the outcomes are"
     run = run_command(arguments, input: made_up.csv_of(rows))
     expect run.exit_code == 1 and run.stdout.contains("The effect estimate is withheld")
     expect run_command(arguments, input: made_up.csv_of(changed)) == run
-  })
-}
-
-test "damaged input is refused or analyzed, with no panic or hang" (position: u16, new_byte: u8?) {
-  var input = copy made_up.csv_of(made_up.rows(1, 60, effect: 4.0)).bytes
-  index = Int(position) % input.size
-  if new_byte is some(byte) { input[index] = byte } else { input.truncate(index) }
-  _ = tasks.isolated(limits: tasks.Limits { cpu: :total(5s), memory: 1 << 28 }, () => {
-    damaged = study.parse(input.utf8_lossy(), made_up.columns) catch _ { return 0 }
-    lenient = Standard { max_gap: 0.25, min_pairs: 6 }
-    report.of_analysis(damaged.roster, analysis.analyze(damaged, lenient), lenient).size
-  })
-}
-
-test "--pairs writes a row for each participant, and leaves the report as it was" with scenarios {
-  with_tool(() => {
-    write_file("club.csv", club)
-    expect run_command("club.csv {club_columns} --pairs pairs.csv").stdout
-      == club_report.utf8_lossy()
-    pairs = read_file("pairs.csv") else panic("the file was written")
-    expect pairs.lines().size == 1 + 178 and pairs.count(",paired\n") == 146
-  })
-}
-
-test "--pairs can't overwrite the input" with scenarios {
-  with_tool(() => {
-    expect run_command("tiny.csv -n prior --pairs ./tiny.csv")
-      == refusal("--pairs would overwrite the input")
-    expect read_file("tiny.csv") == tiny
-  })
-}
-
-const pairs_header = "school,participant,likelihood,match,match_likelihood,status"
-const earlier_pairs = pairs_header + "\nOak,p9,0.5000,n9,0.5000,paired\n"
-
-test "--pairs can't overwrite an input that came through a pipe" with scenarios {
-  with_tool(() => {
-    write_file("club.csv", six_twins())
-    run = run_command("- -n prior --min-pairs 6 --pairs club.csv", input: six_twins())
-    expect run.exit_code == 2 and run.stdout == "" and run.stderr.contains("--pairs")
-    expect read_file("club.csv") == six_twins()
-  })
-}
-
-test "--pairs replaces an earlier list of pairs, or an empty file" with scenarios {
-  with_tool(() => {
-    write_file("old.csv", earlier_pairs)
-    write_file("empty.csv", "")
-    expect_report(six_twins(), "-n prior --min-pairs 6 --pairs old.csv", "six_twins.txt", 0)
-    expect_report(
-      six_twins(),
-      "-n prior --min-pairs 7 --pairs empty.csv",
-      "six_twins_withheld.txt",
-      1,
-    )
-
-    for name in ["old.csv", "empty.csv"] {
-      pairs_file = read_file(name) else panic("the file was written")
-      listed = Printed { exit_code: 0, report: "", pairs_file }.listed()
-      expect listed.map(row => row.participant + row.partner)
-        == ["p1n1", "p2n2", "p3n3", "p4n4", "p5n5", "p6n6"]
-    }
-  })
-}
-
-// Runs the command with --pairs naming a file that has these bytes.
-fn expect_only_pairs_are_replaced(contents: [u8]) {
-  write_file("there", contents)
-  run = run_command("tiny.csv -n prior --pairs there")
-  if contents.is_empty() or contents.cut('\n').0 == pairs_header.bytes {
-    expect run == run_command("tiny.csv -n prior --pairs new.csv") and run.exit_code == 1
-    expect read_file("there") == read_file("new.csv")
-  } else {
-    expect run.exit_code == 2 and run.stdout == "" and run.stderr.contains("--pairs")
-    expect read_file_bytes("there") == contents
-  }
-}
-
-test "whatever a file holds, it's replaced only if it's empty or a list of pairs" (
-  kept: u8,
-  rest: List<u8>,
-) with scenarios {
-  start = earlier_pairs.bytes[..Int(kept) % earlier_pairs.size]
-  with_tool(() => expect_only_pairs_are_replaced(concat([start, rest])))
-}
-
-test "only the exact header, as the whole first line, marks a list of pairs" with scenarios {
-  before = each("", "\n", " ", "\u{feff}", "id,")
-  after = each("", "\n", "\nnotes", "\r\n", " \n", ",outcome\n")
-  with_tool(() => expect_only_pairs_are_replaced(before + pairs_header + after))
-}
-
-test "a pairs file that can't be written is an error" with scenarios {
-  with_tool(() => {
-    run = run_command("tiny.csv -n prior --pairs missing/pairs.csv")
-    expect run.exit_code == 3 and run.stderr.contains("output was lost")
-  })
-}
-
-test "whatever fails, the pairs file is the old one or the new one" with scenarios {
-  with_tool(() => {
-    write_file("pairs.csv", earlier_pairs)
-    write_file("study.csv", made_up.csv_of(made_up.rows(1, 200, effect: 4.0)))
-    check_all_or_nothing("study.csv -n prior --min-pairs 6 --pairs pairs.csv")
   })
 }
 
@@ -212,23 +108,6 @@ test "a blank number is the first reason to be unmatched, and a blank category i
     with scenarios {
   options = "-n prior -n absences -c iep --pairs /dev/stdout"
   with_tool(() => expect_report(case_file("blank_cells.csv"), options, "blank_cells.txt", 1))
-}
-
-test "a background that's too small to read isn't called balanced" with scenarios {
-  message = "every number in column dose rounds to 0 at six places, so rescale it"
-  with_tool(() => expect_refusal(case_file("small_doses.csv"), "-n dose --min-pairs 6", message))
-}
-
-test "a column of zeros is accepted, and so is a tiny value among ordinary ones" with scenarios {
-  options = "-n z -n moves --min-pairs 6"
-  with_tool(() => expect_report(case_file("zeros.csv"), options, "zeros.txt", 0))
-}
-
-fn run_on(sample: Drawn, flags: Str = "") -> Printed {
-  run = run_command("- {sample.options()} --pairs pairs.csv {flags}".trim(), input: sample.file())
-  expect run.stderr == ""
-  pairs_file = read_file("pairs.csv") else panic("the file was written")
-  Printed { exit_code: run.exit_code, report: run.stdout, pairs_file }
 }
 
 // Each status in the pairs file, with the report's words for it.
@@ -343,23 +222,6 @@ test "the verdict and its reason agree with a plain reading of the pairs file" (
   with_tool(() => expect_plain_verdict(sample, run_on(sample)))
 }
 
-// Calls `check` on the first five drawn studies that should end this way.
-fn for_studies_ending(ending: Ending, check: fn(Drawn, Printed)) {
-  with_tool(() => {
-    var studies = 0
-    for seed in 0..200 {
-      sample = Drawn(seed)
-      output = run_on(sample)
-      if plain.ending_of(sample, plain.couples_in(sample, output)) != ending { continue }
-      check(sample, output)
-      studies += 1
-      if studies == 5 { break }
-    }
-
-    expect studies == 5
-  })
-}
-
 test "each kind of verdict agrees with the plain reading" with scenarios {
   for_studies_ending(each(Ending.all), expect_plain_verdict)
 }
@@ -454,21 +316,6 @@ test "a difference always comes with its own hidden bias" (seed: u32) with scena
   })
 }
 
-// Studies, and the reports that the owner expects of them.
-const cases = embed "../test/cases/"
-
-fn case_file(name: Str) -> Text {
-  (_, contents) = cases.first_where(each => each.0 == name) else panic("the case has that file")
-  contents.utf8_lossy()
-}
-
-fn expect_report(input: Str, options: Str, report_name: Str, exit_code: Int) {
-  expect run_command("- {options}", input: input)
-    == CommandResult { exit_code, stdout: case_file(report_name) }
-}
-
-const small_options = "-n prior -c lunch --min-pairs 6"
-
 fn dropped_in(pairs_name: Str) -> List<Text> {
   pairs_file = read_file(pairs_name) else panic("the file was written")
   listed = Printed { exit_code: 0, report: "", pairs_file }.listed()
@@ -482,12 +329,6 @@ test "--aim rescues a study that dropping the farthest pairs loses" with scenari
     expect_report(small, "{small_options} --aim --pairs pairs.csv", "small.txt", 0)
     expect dropped_in("pairs.csv") == ["p1", "p10"]
   })
-}
-
-fn small_club_with_blanks() -> Text {
-  small_club.utf8_lossy()
-    .replace("p4,Oak,yes,61.3,free,61", "p4,Oak,yes,61.3,free,")
-    .replace("n28,Oak,no,57.8,free,54", "n28,Oak,no,57.8,free,")
 }
 
 test "--aim tightens again after blank outcomes, and writes the same pairs" with scenarios {
@@ -701,47 +542,6 @@ test "--unmatched shows nothing of the outcomes' values if tightening again fail
   })
 }
 
-// Runs a study that has to be refused, with no report and no pairs file.
-fn expect_refusal(input: Str, options: Str, message: Str) {
-  expect run_command("- {options} --pairs refused.csv", input: input) == refusal(message)
-  expect read_file("refused.csv") is none
-}
-
-test "a category column may have 50 values, counting blank, but not 51" with scenarios {
-  options = each("-c area", "-c area --aim")
-  fifty = case_file("fifty_areas.csv")
-  message = "column area has 51 different values, and a category column may have at most 50. "
-    + "Group the values, or give the column as --school and pair within each"
-
-  with_tool(() => {
-    expect_report(fifty, "-c area --aim", "fifty_areas.txt", 0)
-    expect_refusal(fifty + "c101,Oak,yes,A50,63\nc102,Oak,no, A50 ,65\n", options, message)
-  })
-}
-
-test "two ditto marks don't make the children between them vanish" with scenarios {
-  rows = """
-    id,school,joined,note,prior,outcome
-    a,Oak,yes,moved in May,45,50
-    b,Oak,no,",46,48
-    c,Oak,yes,",57,61
-    d,Oak,no,,60,59
-
-    """
-
-  var noted: Text = ""
-  for at, line in club.utf8_lossy().lines() {
-    note = if at == 0 { "note" } else if at + 1 is 11 | 201 { "\"" } else { "" }
-    noted += "{line},{note}\n"
-  }
-
-  reason = "a cell has a line break and many commas, so a stray quote may have swallowed rows"
-  with_tool(() => {
-    expect_refusal(rows, "-n prior", "line 3: {reason}")
-    expect_refusal(noted, club_columns, "line 11: {reason}")
-  })
-}
-
 test "equally close children go by the hash, in either order of options and either unit"
     with scenarios {
   (name, options) = each(
@@ -780,32 +580,6 @@ test "two categories that mirror each other are equally close" with scenarios {
   })
 }
 
-test "a repeated heading is ignored if it isn't used, and named if it is" with scenarios {
-  twice = "id,school,joined,prior,outcome,prior\na,Oak,yes,45,50,47\nb,Oak,no,46,48,44\n"
-  with_tool(() => {
-    expect_report(case_file("two_notes.csv"), "-n prior --unmatched", "two_notes.txt", 1)
-    expect_refusal(twice, "-n prior", "more than one column is named prior")
-  })
-}
-
-test "a spreadsheet's export is read, with its own headings and ways to say yes" with scenarios {
-  columns = "--id Pupil --school Site --joined 'In club' --outcome Mark"
-  options = "{columns} --number prior --category lunch --min-pairs 6"
-  with_tool(() => expect_report(case_file("exported.csv"), options, "exported.txt", 0))
-}
-
-test "an id that's repeated but for its spaces is refused" with scenarios {
-  input = case_file("six_schools.csv") + " p2 ,s9,no,48,free,50\n"
-  message = "line 14, column id: an earlier row has the same id"
-  with_tool(() => expect_refusal(input, small_options, message))
-}
-
-test "the outcome can't be a background too" with scenarios {
-  input = case_file("six_schools.csv")
-  message = "column outcome is used for two things"
-  with_tool(() => expect_refusal(input, "-n prior -n outcome --min-pairs 6", message))
-}
-
 test "a withheld report gives its reason" with scenarios {
   (name, options) = each(
     ("all_joined", "-n prior -c lunch"),
@@ -815,9 +589,4 @@ test "a withheld report gives its reason" with scenarios {
   )
 
   with_tool(() => expect_report(case_file("{name}.csv"), options, "{name}.txt", 1))
-}
-
-test "a paired id that a spreadsheet would run as a formula is marked" with scenarios {
-  input = case_file("formula_id.csv")
-  with_tool(() => expect_report(input, "-n prior --pairs /dev/stdout", "formula_id.txt", 1))
 }
