@@ -7,8 +7,6 @@ import server/scenarios {
 import ./drawn { Drawn, Pupil }
 import ./made_up { Row }
 import ./plain { Couple, Ending }
-import ./plain_aim { Target }
-import ./plain_contrast
 import ./printed { Printed }
 
 pub const club: [u8] = embed "../examples/club.csv"
@@ -119,7 +117,7 @@ const statuses: List<(Text, Text)> = [
   ("dropped", "lost their pair in tightening"),
 ]
 
-fn expect_counts_agree(sample: Drawn, output: Printed) {
+pub fn expect_counts_agree(sample: Drawn, output: Printed) {
   listed = output.listed()
   joined = sample.pupils.filter(pupil => pupil.joined)
   expect listed.map(row => row.participant).sorted() == joined.map(pupil => pupil.id).sorted()
@@ -136,7 +134,7 @@ fn expect_counts_agree(sample: Drawn, output: Printed) {
   expect output.count_of("lost their pair in tightening") == sizes[0] - paired
 }
 
-fn expect_true_statuses(sample: Drawn, output: Printed) {
+pub fn expect_true_statuses(sample: Drawn, output: Printed) {
   // With no pair to spare, nothing is tightened, so this run lists the first round's pairs.
   loosest = run_on(Drawn { ..sample, standard: Standard { ..sample.standard, min_pairs: 999 } })
 
@@ -205,7 +203,7 @@ test "the counts agree in studies that have every status at once" with scenarios
   })
 }
 
-fn expect_plain_verdict(sample: Drawn, output: Printed) {
+pub fn expect_plain_verdict(sample: Drawn, output: Printed) {
   couples = plain.couples_in(sample, output)
   expect output.section("The effect estimate is withheld") == plain.reason_lines(sample, couples)
   expect output.exit_code == if plain.ending_of(sample, couples) is :shown { 0 } else { 1 }
@@ -227,13 +225,13 @@ test "each kind of verdict agrees with the plain reading" with scenarios {
 }
 
 // Whether a line has just these numbers, to two places or more.
-fn shows(line: Str, expected: [F64]) -> Bool {
+pub fn shows(line: Str, expected: [F64]) -> Bool {
   found = printed.numbers_in(line)
   found.size == expected.size
     and every at, number in found { (number - expected[at]).abs() <= 0.005001 }
 }
 
-fn expect_plain_outcome(sample: Drawn, output: Printed) {
+pub fn expect_plain_outcome(sample: Drawn, output: Printed) {
   couples = plain.couples_in(sample, output)
   lines = output.section("Outcome")
   expect lines.is_empty() == (plain.ending_of(sample, couples) is not :shown)
@@ -245,7 +243,7 @@ fn expect_plain_outcome(sample: Drawn, output: Printed) {
     == (complete.size < couples.size)
 }
 
-fn expect_estimate_from(complete: [Couple], sample: Drawn, lines: [Text]) {
+pub fn expect_estimate_from(complete: [Couple], sample: Drawn, lines: [Text]) {
   expect shows(lines[0], [
     plain.average_outcome(complete.map(each => each.participant)),
     plain.average_outcome(complete.map(each => each.partner)),
@@ -277,7 +275,7 @@ test "for each reason to withhold, new values for the outcomes change nothing" w
   })
 }
 
-fn expect_hidden_bias(differences: [F64], doubt: Str, erase: Str) {
+pub fn expect_hidden_bias(differences: [F64], doubt: Str, erase: Str) {
   if plain.is_beyond_chance(differences, 1.0) {
     [gamma] = printed.numbers_in(doubt)[..] else panic("the line has a gamma")
     expect doubt.starts_with("The difference could be chance with a gamma of")
@@ -316,230 +314,12 @@ test "a difference always comes with its own hidden bias" (seed: u32) with scena
   })
 }
 
-fn dropped_in(pairs_name: Str) -> List<Text> {
-  pairs_file = read_file(pairs_name) else panic("the file was written")
-  listed = Printed { exit_code: 0, report: "", pairs_file }.listed()
-  listed.filter(row => row.status == "dropped").map(row => row.participant)
-}
-
-test "--aim rescues a study that dropping the farthest pairs loses" with scenarios {
-  with_tool(() => {
-    small = small_club.utf8_lossy()
-    expect_report(small, small_options, "small_unaimed.txt", 1)
-    expect_report(small, "{small_options} --aim --pairs pairs.csv", "small.txt", 0)
-    expect dropped_in("pairs.csv") == ["p1", "p10"]
-  })
-}
-
-test "--aim tightens again after blank outcomes, and writes the same pairs" with scenarios {
-  small = small_club.utf8_lossy()
-  blanks = small_club_with_blanks()
-  with_tool(() => {
-    expect_report(small, "{small_options} --aim --pairs pairs.csv", "small.txt", 0)
-    expect_report(blanks, "{small_options} --aim --pairs blanks.csv", "small_blanks.txt", 0)
-    expect read_file("blanks.csv") == read_file("pairs.csv")
-    expect_report(blanks, "-n prior -c lunch --min-pairs 8 --aim", "small_blanks_withheld.txt", 1)
-  })
-}
-
-test "--aim goes for spreads and ranks, and for the first of equal gaps" with scenarios {
-  lenient = "--min-pairs 6 --max-gap 0.25 --aim"
-  with_tool(() => {
-    expect_report(case_file("skewed.csv"), "-n prior -c lunch {lenient}", "skewed.txt", 0)
-    expect_report(case_file("spread.csv"), "-n prior -c lunch {lenient}", "spread.txt", 0)
-    expect_report(case_file("tied.csv"), "-n prior -c sex -c lunch {lenient}", "tied.txt", 0)
-  })
-}
-
-test "--aim drops two of 103 pairs at a time, but leaves --min-pairs" with scenarios {
-  with_tool(() => {
-    expect_report(case_file("many.csv"), "-n prior --min-pairs 96 --max-gap 0 --aim", "many.txt", 1)
-  })
-}
-
-// The first round's pairs without --aim, closest first.
-fn first_couples(sample: Drawn) -> List<Couple> {
-  roster = sample.study().roster
-  matching.match_children(roster, Standard { max_gap: 0.1, min_pairs: 999 }).pairs
-    .map(pair => Couple {
-      participant: sample.pupil(roster.children[pair.participant].id),
-      partner: sample.pupil(roster.children[pair.nonparticipant].id),
-    })
-}
-
-// What a study put to the test. `restored_balance` is none unless a second tightening dropped
-// pairs.
-data Tried { targets: List<Target>, restored_balance: Bool? }
-
-fn expect_plain_aim(sample: Drawn) -> Tried {
-  output = run_on(sample)
-  expect_counts_agree(sample, output)
-  expect_true_statuses(sample, output)
-
-  first = plain_aim.tighten(sample, first_couples(sample))
-  expect output.round_sizes("Aimed tightening,") == first.round_sizes
-  expect plain.couples_in(sample, output).map(each => each.participant.id).sorted()
-    == first.couples.map(each => each.participant.id).sorted()
-
-  complete = plain.with_outcomes(first.couples)
-  second = plain_aim.tighten(sample, complete)
-  if plain.ending_of(sample, first.couples) is :out_of_balance or second.targets.is_empty() {
-    expect not output.report.contains("again") and not output.report.contains("restore")
-    expect_plain_verdict(sample, output)
-    expect_plain_outcome(sample, output)
-    return Tried { targets: first.targets, restored_balance: none }
-  }
-
-  expect output.round_sizes("Aimed tightening again,") == second.round_sizes
-  unbalanced = plain.unbalanced(sample, second.couples)
-  if unbalanced.is_empty() {
-    lines = output.section("Outcome")
-    expect output.exit_code == 0
-    expect_estimate_from(second.couples, sample, lines)
-    expect shows(lines[3], [
-      F64(first.couples.size - complete.size),
-      F64(complete.size - second.couples.size),
-    ])
-    bias = output.section("Hidden bias")
-    expect_hidden_bias(plain.differences(second.couples), bias[1], bias[2])
-  } else {
-    reason: Text =
-      "Too few pairs with both outcomes are left to tighten, and these are still out of balance:"
-    expect output.exit_code == 1 and output.section("Outcome").is_empty()
-    expect output.section("The effect estimate is withheld") == [reason] + unbalanced
-  }
-
-  Tried { targets: first.targets + second.targets, restored_balance: unbalanced.is_empty() }
-}
-
-test "--aim agrees with a plain reading of its steps" (seed: u32) with scenarios {
-  with_tool(() => { _ = expect_plain_aim(drawn.aimed(seed)) })
-}
-
-test "--aim agrees with the plain reading on each test, and each way of tightening again"
-    with scenarios {
-  set_time_limit(120s)
-  with_tool(() => {
-    tried = List.filled_by(600, seed => expect_plain_aim(drawn.aimed(seed)))
-    for target in Target.all { expect tried.any(each => each.targets.has(target)) }
-    for restored in [true, false] {
-      expect tried.count(each => each.restored_balance == restored) >= 5
-    }
-  })
-}
-
-test "--aim agrees with the plain reading when each round drops several pairs" with scenarios {
-  sample = drawn.aimed(each(0..12), size_limit: 900)
-  with_tool(() => { _ = expect_plain_aim(sample) })
-}
-
-// The report up to the estimate or the reason for withholding it.
-fn choice_of_pairs(output: Printed) -> Text { output.report.cut_text("\nOutcome\n").0 }
-
-test "with --aim, outcomes' values choose no pairs, and blanks change only the estimate's" (
-  seed: u32,
-) with scenarios {
-  sample = drawn.aimed(seed)
-  var rng = random.new(seed), revalued = copy sample, reblanked = copy sample
-  for edit pupil in revalued.pupils { pupil.outcome = pupil.outcome.map(_ => F64(rng.below(100))) }
-  for edit pupil in reblanked.pupils {
-    pupil.outcome = if rng.chance(0.2) { none } else { 1.0 }
-  }
-
-  with_tool(() => {
-    output = run_on(sample)
-    expect choice_of_pairs(run_on(revalued)) == choice_of_pairs(output)
-    other = run_on(reblanked)
-    expect other.pairs_file == output.pairs_file
-    expect other.report.split_text("\n\n").list()[..3]
-      == output.report.split_text("\n\n").list()[..3]
-  })
-}
-
-test "--unmatched adds its section after Backgrounds, and before a second table of rounds"
-    with scenarios {
-  with_tool(() => {
-    expect_report(case_file("unmatched.csv"), small_options, "unmatched_unasked.txt", 0)
-    expect_report(case_file("unmatched.csv"), "{small_options} --unmatched", "unmatched.txt", 0)
-    aimed = "{small_options} --aim --unmatched"
-    expect_report(small_club_with_blanks(), aimed, "small_blanks_unmatched.txt", 0)
-  })
-}
-
-test "--unmatched allows for an empty group, blank cells and small numbers" with scenarios {
-  options = "-n prior --min-pairs 6 --max-gap 0.25 --unmatched"
-  with_tool(() => {
-    expect_report(case_file("all_paired.csv"), "{options} -c lunch", "all_paired.txt", 0)
-    expect_report(case_file("spring.csv"), "{options} -c lunch --outcome spring", "spring.txt", 0)
-    expect_report(case_file("fractions.csv"), options, "fractions.txt", 0)
-  })
-}
-
-test "--unmatched shows the backgrounds but no outcome, if the estimate is withheld"
-    with scenarios {
-  input = six_twins() + "p7,Elm,yes,30,35\n"
-  with_tool(() => expect_report(input, "-n prior --unmatched", "unmatched_withheld.txt", 1))
-}
-
-// Returns the output with --unmatched.
-fn expect_plain_contrast(sample: Drawn) -> Printed {
-  output = run_on(sample, "--unmatched")
-  plain_contrast.expect_table(sample, output)
-
-  var sections = output.report.split_text("\n\n").map(section => Text(section))
-  expect sections.remove(3).starts_with(plain_contrast.title)
-  expect Printed { ..output, report: sections.join("\n\n") } == run_on(sample)
-  output
-}
-
-test "--unmatched agrees with a plain reading of the pairs file, and changes nothing else" (
-  seed: u32,
-  is_aimed: Bool,
-) with scenarios {
-  sample = if is_aimed { drawn.aimed(seed) } else { Drawn(seed) }
-  with_tool(() => { _ = expect_plain_contrast(sample) })
-}
-
-test "--unmatched agrees with the plain reading in the smallest studies" with scenarios {
-  with_tool(() => {
-    for seed in 0..100 { _ = expect_plain_contrast(Drawn(seed, size_limit: 8)) }
-  })
-}
-
-test "--unmatched gives both averages the places of the larger, in any unit" with scenarios {
-  unit = each(-0.001, 0.01, 0.1, 1000.0)
-  var sample = drawn.aimed(each(0..10))
-  for edit pupil in sample.pupils {
-    pupil.numbers = pupil.numbers.map(cell => cell.map(value => (value * unit).round_to(6)))
-    pupil.outcome = pupil.outcome.map(value => (value * unit).round_to(6))
-  }
-
-  with_tool(() => { _ = expect_plain_contrast(sample) })
-}
-
-fn with_other_outcomes(sample: Drawn) -> Drawn {
+pub fn with_other_outcomes(sample: Drawn) -> Drawn {
   pupils = sample.pupils.map(pupil => {
     Pupil { ..pupil, outcome: pupil.outcome.map(value => 1000.0 - value * value) }
   })
 
   Drawn { ..sample, pupils }
-}
-
-test "for each reason to withhold, --unmatched shows nothing of the outcomes' values"
-    with scenarios {
-  for_studies_ending(each(Ending.all.filter(each => each != :shown)), (sample, _) => {
-    expect run_on(with_other_outcomes(sample), "--unmatched") == expect_plain_contrast(sample)
-  })
-}
-
-test "--unmatched shows nothing of the outcomes' values if tightening again fails" with scenarios {
-  options = "- -n prior -c lunch --min-pairs 8 --aim --unmatched"
-  blanks = small_club_with_blanks()
-  with_tool(() => {
-    run = run_command(options, input: blanks)
-    expect run.exit_code == 1 and run.stdout.contains("Aimed tightening again")
-    expect run_command(options, input: blanks.replace(",62\n", ",99\n")) == run
-  })
 }
 
 test "equally close children go by the hash, in either order of options and either unit"
