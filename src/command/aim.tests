@@ -3,14 +3,15 @@ import random
 import server/scenarios { read_file }
 import ../drawn { Drawn }
 import ../main {
-  case_file, expect_counts_agree, expect_estimate_from, expect_hidden_bias, expect_plain_outcome,
-  expect_plain_verdict, expect_report, expect_true_statuses, run_on, shows, small_club,
-  small_club_with_blanks, small_options, with_tool,
+  case_file, expect_report, run_on, small_club, small_club_with_blanks, small_options, with_tool,
 }
 import ../matching { Standard }
 import ../plain { Couple }
 import ../plain_aim { Target }
 import ../printed { Printed }
+import ./estimate { expect_estimate_from, expect_hidden_bias, expect_plain_outcome, shows }
+import ./pairing { expect_counts_agree, expect_true_statuses }
+import ./withholding { expect_plain_verdict }
 
 fn dropped_in(pairs_name: Str) -> List<Text> {
   pairs_file = read_file(pairs_name) else panic("the file was written")

@@ -1,15 +1,14 @@
 // What --pairs writes, and what it may replace.
 import server/scenarios {
-  check_all_or_nothing, read_file, read_file_bytes, run_command, write_file,
+  CommandResult, check_all_or_nothing, read_file, read_file_bytes, run_command, write_file,
 }
 import ../made_up
 import ../main {
-  case_file, club, club_columns, club_report, expect_report, refusal, six_twins, tiny, with_tool,
+  case_file, club, club_columns, club_report, expect_report, six_twins, tiny, with_tool,
 }
 import ../printed { Printed }
 
 const pairs_header = "school,participant,likelihood,match,match_likelihood,status"
-
 const earlier_pairs = pairs_header + "\nOak,p9,0.5000,n9,0.5000,paired\n"
 
 test "--pairs writes a row for each participant, and leaves the report as it was" with scenarios {
@@ -30,7 +29,7 @@ test "a paired id that a spreadsheet would run as a formula is marked" with scen
 test "--pairs can't overwrite the input" with scenarios {
   with_tool(() => {
     expect run_command("tiny.csv -n prior --pairs ./tiny.csv")
-      == refusal("--pairs would overwrite the input")
+      == CommandResult { exit_code: 2, stderr: "pairup: --pairs would overwrite the input\n" }
     expect read_file("tiny.csv") == tiny
   })
 }

@@ -1,7 +1,9 @@
 // The files and options that the command refuses, and some that it only just accepts.
-import server/scenarios { read_file, run_command, write_file }
-import ../main {
-  case_file, club, club_columns, expect_report, refusal, small_options, tiny, with_tool,
+import server/scenarios { CommandResult, read_file, run_command, write_file }
+import ../main { case_file, club, club_columns, expect_report, small_options, tiny, with_tool }
+
+fn refusal(message: Str) -> CommandResult {
+  CommandResult { exit_code: 2, stderr: "pairup: {message}\n" }
 }
 
 // Runs a study that has to be refused, with no report and no pairs file.

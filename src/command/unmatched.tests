@@ -3,11 +3,12 @@ import server/scenarios { run_command }
 import ../drawn { Drawn }
 import ../main {
   case_file, expect_report, for_studies_ending, run_on, six_twins, small_club_with_blanks,
-  small_options, with_other_outcomes, with_tool,
+  small_options, with_tool,
 }
 import ../plain { Ending }
 import ../plain_contrast
 import ../printed { Printed }
+import ./withholding { with_other_outcomes }
 
 test "--unmatched adds its section after Backgrounds, and before a second table of rounds"
     with scenarios {
