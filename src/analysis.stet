@@ -15,8 +15,8 @@ pub type Finding =
   | too_few_pairs
   | out_of_balance
   | too_few_outcomes(pair_count: Size)
-  | outcomes_out_of_balance(Check)  // The pairs that have both outcomes aren't balanced.
-  | still_out_of_balance(Check)     // Nor are they after some were dropped.
+  | outcomes_out_of_balance  // The pairs that have both outcomes aren't balanced.
+  | still_out_of_balance     // Nor are they after some were dropped.
 
 pub data Estimate {
   pair_count: Size,  // The pairs that were selected.
@@ -30,15 +30,26 @@ pub data Analysis {
   finding: Finding,
 }
 
+// The last check of balance, which is the one that the finding rests on.
+pub fn Analysis.deciding_round(self) -> read Check {
+  if @selection is some(selected) {
+    selected.last_round()
+  } else {
+    @matching.tightening.last_round()
+  }
+}
+
 pub fn analyze(input: Study, standard: Standard) -> Analysis {
   claim ids.none_is_paired_twice(result.matching, input.roster)
   claim ids.every_participant_is_counted(result.matching, input.roster)
-  claim every pair in result.matching.pairs {
+  claim every pair in result.matching.tightening.pairs {
     matching.is_fair(pair, input.roster.children, result.matching)
   }
 
   claim matching.sets_blanks_aside(result.matching, input.roster.children)
-  claim matching.is_tightened(result.matching, input.roster.children, standard)
+  claim matching.is_tightening(
+    result.matching.tightening, input.roster.children, result.matching.measures, standard,
+  )
   claim measure.covers(result.matching.measures, input.roster)
   claim is_selected(
     result.selection, result.matching, input.roster.children, input.outcomes, standard,
@@ -52,11 +63,11 @@ pub fn analyze(input: Study, standard: Standard) -> Analysis {
   }
 
   // The estimate has no pair that the matching lacks, and counts no child twice.
-  claim pairing.are_among(selected_pairs(result.selection), result.matching.pairs)
+  claim pairing.are_among(selected_pairs(result.selection), result.matching.tightening.pairs)
 
   matched = matching.match_children(input.roster, standard)
   proof ids.follow_from_positions(matched, input.roster)
-  complete = with_both_outcomes(matched.pairs, input.roster.children, input.outcomes)
+  complete = with_both_outcomes(matched.tightening.pairs, input.roster.children, input.outcomes)
   selection = select(complete, matched, input.roster.children, standard)
   proof selection_is_among_pairs(
     selection, matched, input.roster.children, input.outcomes, standard,
@@ -118,7 +129,7 @@ pub proof fn values_never_select_pairs(input: Study, other: Outcomes, standard: 
   }
 
   if analyze(input, standard) returns first {
-    same_blanks_keep_same_pairs(first.matching.pairs, input, other)
+    same_blanks_keep_same_pairs(first.matching.tightening.pairs, input, other)
   }
 }
 
@@ -137,7 +148,7 @@ pub proof fn withholding_ignores_values(input: Study, other: Outcomes, standard:
   }
 
   if analyze(input, standard) returns first {
-    same_blanks_keep_same_pairs(first.matching.pairs, input, other)
+    same_blanks_keep_same_pairs(first.matching.tightening.pairs, input, other)
   }
 }
 
@@ -169,16 +180,14 @@ spec fn is_selected(
   standard: Standard,
 ) -> Bool {
   measures = matched.measures
-  is_sound = matched.pairs.size >= standard.min_pairs
-    and matching.is_balanced(matched.pairs, children, measures, standard.max_gap)
+  is_sound = matched.tightening.pairs.size >= standard.min_pairs
+    and matching.is_balanced(matched.tightening.pairs, children, measures, standard.max_gap)
   selected = selection else return not is_sound
-  complete = complete_pairs(matched.pairs, children, outcomes)
+  complete = complete_pairs(matched.tightening.pairs, children, outcomes)
   is_sound
     and if standard.is_aimed {
       is_permutation(selected.pairs + selected.dropped, complete)
-        and matching.is_tightening(
-          selected.rounds, selected.pairs, selected.dropped, children, measures, standard,
-        )
+        and matching.is_tightening(selected, children, measures, standard)
     } else {
       identical(selected.pairs, complete)
         and selected.dropped.size == 0
@@ -197,7 +206,7 @@ proof fn selection_is_among_pairs(
 ) {
   require is_selected(selection, matched, children, outcomes, standard)
 
-  claim pairing.are_among(selected_pairs(selection), matched.pairs)
+  claim pairing.are_among(selected_pairs(selection), matched.tightening.pairs)
 }
 
 // The matching's pairs and the selected ones both have to be enough, and balanced.
@@ -208,8 +217,8 @@ spec fn may_be_shown(
   standard: Standard,
 ) -> Bool {
   selected = selected_pairs(selection)
-  min(matched.pairs.size, selected.size) >= standard.min_pairs
-    and matching.is_balanced(matched.pairs, children, matched.measures, standard.max_gap)
+  min(matched.tightening.pairs.size, selected.size) >= standard.min_pairs
+    and matching.is_balanced(matched.tightening.pairs, children, matched.measures, standard.max_gap)
     and matching.is_balanced(selected, children, matched.measures, standard.max_gap)
 }
 
@@ -260,7 +269,11 @@ fn select(
   children: [Child],
   standard: Standard,
 ) -> Tightening? {
-  if matched.pairs.size < standard.min_pairs or not matched.last_round().passes() { return none }
+  if matched.tightening.pairs.size < standard.min_pairs
+      or not matched.tightening.last_round().passes() {
+    return none
+  }
+
   if standard.is_aimed {
     return matching.tighten(complete, children, matched.measures, standard)
   }
@@ -280,19 +293,14 @@ fn conclude(
   claim (result is :shown(_)) == may_be_shown(selection, matched, children, standard)
   claim if result is :shown(estimate) { is_estimate_for(estimate, selection, children, outcomes) }
 
-  if matched.pairs.size < standard.min_pairs { return :too_few_pairs }
+  if matched.tightening.pairs.size < standard.min_pairs { return :too_few_pairs }
   selected = selection else return :out_of_balance
   if selected.pairs.size < standard.min_pairs { return :too_few_outcomes(selected.pairs.size) }
-  recheck = selected.last_round()
-  if recheck.passes() {
+  if selected.last_round().passes() {
     return :shown(compare_outcomes(selected.pairs, children, outcomes))
   }
 
-  if selected.dropped.is_empty() {
-    :outcomes_out_of_balance(recheck)
-  } else {
-    :still_out_of_balance(recheck)
-  }
+  if selected.dropped.is_empty() { :outcomes_out_of_balance } else { :still_out_of_balance }
 }
 
 fn compare_outcomes(pairs: [Pair], children: [Child], outcomes: Outcomes) -> Estimate {

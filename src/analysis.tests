@@ -92,7 +92,7 @@ test "the estimate is withheld if one measure is out of balance" {
   })
 
   analysis = analysis_of(rows)
-  expect analysis.finding is :out_of_balance and analysis.matching.pairs.size == 30
+  expect analysis.finding is :out_of_balance and analysis.matching.tightening.pairs.size == 30
 }
 
 test "a code for a missing score, in both children of one pair, doesn't hide the others' gap" {
@@ -129,8 +129,12 @@ test "whatever stray values there are, neither compared group tends to start hig
   if analysis.finding is not :shown(_) { return }
   children = input.roster.children
   for column in 0..2 {
-    a = analysis.matching.pairs.filter_map(pair => children[pair.participant].numbers[column])
-    b = analysis.matching.pairs.filter_map(pair => children[pair.nonparticipant].numbers[column])
+    a = analysis.matching.tightening.pairs.filter_map(
+      pair => children[pair.participant].numbers[column]
+    )
+    b = analysis.matching.tightening.pairs.filter_map(
+      pair => children[pair.nonparticipant].numbers[column]
+    )
     expect lean(a, b).abs() <= 0.1
   }
 }
@@ -139,7 +143,7 @@ test "a pair with a blank outcome stays paired, and is left out of the estimate"
   var rows = twins(31)
   rows[each(0, 1)].outcome = ""
   analysis = analysis_of(rows)
-  expect analysis.matching.pairs.size == 31
+  expect analysis.matching.tightening.pairs.size == 31
   :shown(estimate) = analysis.finding else panic("30 pairs of twins are left")
   expect estimate.pair_count == 30 and estimate.effect.difference == 2.0
 
@@ -150,7 +154,7 @@ test "a pair with a blank outcome stays paired, and is left out of the estimate"
 test "the estimate is withheld if blank outcomes spoil the balance" {
   rows = twins(30) + mismatched_pair("x", true, "1")
   expect analysis_of(rows + mismatched_pair("y", false, "1")).finding is :shown(_)
-  expect analysis_of(rows + mismatched_pair("y", false, "")).finding is :outcomes_out_of_balance(_)
+  expect analysis_of(rows + mismatched_pair("y", false, "")).finding is :outcomes_out_of_balance
 }
 
 test "new outcomes and a new order of rows leave the matching as it was" (seed: u32, count: u8) {
@@ -199,8 +203,9 @@ test "the verdict and the difference agree with a plain reading of the pairs" {
   for seed in 0..120 {
     input = made_up.study_of(made_up.rows(seed, if seed < 60 { 200 } else { 150 }, effect: 4.0))
     analysis = analyze(input, usual)
-    joined = analysis.matching.pairs.map(pair => input.roster.children[pair.participant])
-    others = analysis.matching.pairs.map(pair => input.roster.children[pair.nonparticipant])
+    joined = analysis.matching.tightening.pairs.map(pair => input.roster.children[pair.participant])
+    others =
+      analysis.matching.tightening.pairs.map(pair => input.roster.children[pair.nonparticipant])
     (a, b) = (plain_measures(joined), plain_measures(others))
     is_sound = joined.size >= 30
       and [0, 1, 2, 3].all(at => looks_balanced(a[at], b[at], at < 2))

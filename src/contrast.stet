@@ -23,7 +23,7 @@ pub fn of_analysis(input: Study, analyzed: Analysis, outcome_name: Str) -> Contr
   }
 
   matched = analyzed.matching
-  paired = Group(input.roster.children, matched.pairs.map(pair => pair.participant))
+  paired = Group(input.roster.children, matched.tightening.pairs.map(pair => pair.participant))
   left = Group(input.roster.children, matched.unmatched.map(each => each.participant))
 
   // These averages would give away some of what's withheld.
@@ -45,7 +45,9 @@ fn outcomes_of(input: Study, members: [Size]) -> List<Number> {
 }
 
 // The claims' two groups come from the two lists that the pairs file is written from.
-spec fn paired_in(matched: Matching) -> [Size] { matched.pairs.map(pair => pair.participant) }
+spec fn paired_in(matched: Matching) -> [Size] {
+  matched.tightening.pairs.map(pair => pair.participant)
+}
 
 spec fn unmatched_in(matched: Matching) -> [Size] {
   matched.unmatched.map(each => each.participant)

@@ -31,8 +31,11 @@ pub fn Check.unbalanced(self, measures: [Measure]) -> List<Measure> {
   failing
 }
 
-// The last round is of `pairs`. Each earlier round also had some of the first in `dropped`.
-pub data Tightening { rounds: List<Check>, pairs: List<Pair>, dropped: List<Pair> }
+pub data Tightening {
+  rounds: List<Check>,  // The last is of `pairs`. Each earlier one also had some of `dropped`.
+  pairs: List<Pair>,    // Closest first, unless the tightening was aimed.
+  dropped: List<Pair>,  // The rest of the first round's pairs.
+}
 
 pub fn Tightening.last_round(self) -> read Check { @rounds[@rounds.size - 1] }
 
@@ -40,13 +43,9 @@ pub data Matching {
   measures: List<Measure>,
   log_odds: List<F64>,       // Each child's log odds of joining.
   before: List<Comparison>,  // All the participants beside all the others, on each measure.
-  rounds: List<Check>,       // The last round is of `pairs`.
-  pairs: List<Pair>,         // Closest first, unless the tightening was aimed.
-  dropped: List<Pair>,       // The rest of the first round's pairs, which tightening gave up.
+  tightening: Tightening,
   unmatched: List<Unmatched>,
 }
-
-pub fn Matching.last_round(self) -> read Check { @rounds[@rounds.size - 1] }
 
 spec fn positions_of(children: [Child], joined: Bool) -> [Size] {
   last = children.last() else return []
@@ -195,21 +194,14 @@ spec fn drops_a_step(rounds: [Check], first_count: Int, standard: Standard) -> B
 
 // The rounds are a true tightening of the first round's pairs, and the last round's are kept.
 pub spec fn is_tightening(
-  rounds: [Check],
-  pairs: [Pair],
-  dropped: [Pair],
+  tightening: Tightening,
   children: [Child],
   measures: [Measure],
   standard: Standard,
 ) -> Bool {
-  are_rounds_of(rounds, pairs + dropped, children, measures, standard)
-    and rounds[rounds.size - 1].pair_count == pairs.size
-}
-
-pub spec fn is_tightened(matched: Matching, children: [Child], standard: Standard) -> Bool {
-  is_tightening(
-    matched.rounds, matched.pairs, matched.dropped, children, matched.measures, standard,
-  )
+  rounds = tightening.rounds
+  are_rounds_of(rounds, tightening.pairs + tightening.dropped, children, measures, standard)
+    and rounds[rounds.size - 1].pair_count == tightening.pairs.size
 }
 
 // Each round drops the farthest pairs, a twentieth of the first round's, so there are at most 21.
@@ -221,7 +213,7 @@ pub fn tighten(
   measures: [Measure],
   standard: Standard,
 ) -> Tightening {
-  claim is_tightening(result.rounds, result.pairs, result.dropped, children, measures, standard)
+  claim is_tightening(result, children, measures, standard)
   claim is_permutation(result.pairs + result.dropped, first)
 
   step = first.size.ceil_div(if standard.is_aimed { 100 } else { 20 })
@@ -295,30 +287,19 @@ pub spec fn is_fair(pair: Pair, children: [Child], matched: Matching) -> Bool {
 pub spec fn sets_blanks_aside(matched: Matching, children: [Child]) -> Bool {
   every at, child in children {
     if child.numbers.has(none) {
-      not matched.pairs.any(pair => pair.participant == at or pair.nonparticipant == at)
+      not matched.tightening.pairs.any(pair => pair.participant == at or pair.nonparticipant == at)
         and matched.unmatched.count(each => each.participant == at) == Int(child.joined)
     }
   }
 }
 
 pub fn match_children(roster: Roster, standard: Standard) -> Matching {
-  claim pairing.share_no_child(result.pairs, roster.children)
-  claim every pair in result.pairs { is_fair(pair, roster.children, result) }
-  claim unmatched.accounts_for_all(roster.children, result.pairs, result.unmatched)
+  claim pairing.share_no_child(result.tightening.pairs, roster.children)
+  claim every pair in result.tightening.pairs { is_fair(pair, roster.children, result) }
+  claim unmatched.accounts_for_all(roster.children, result.tightening.pairs, result.unmatched)
   claim sets_blanks_aside(result, roster.children)
   claim measure.covers(result.measures, roster)
-  claim is_tightened(result, roster.children, standard)
-  claim result.pairs.size <= standard.min_pairs
-    or is_balanced(result.pairs, roster.children, result.measures, standard.max_gap)
-
-  // No pair is given up after a round that's balanced.
-  claim every at, round in result.rounds {
-    if at == result.rounds.size - 1 {
-      round.pair_count == result.pairs.size
-    } else {
-      not round.passes()
-    }
-  }
+  claim is_tightening(result.tightening, roster.children, result.measures, standard)
 
   children = roster.children
   measures = measure.measures_of(roster)
@@ -334,18 +315,16 @@ pub fn match_children(roster: Roster, standard: Standard) -> Matching {
   scores = profile.standard_scores(guide.log_odds)
 
   loosest = pairing.closest_first(Candidates { children, scores, ruler: Ruler(profiles, guide) })
-  Tightening { rounds, pairs, dropped } = tighten(loosest, children, measures, standard)
-  proof pairing.part_is_among(pairs, dropped, loosest)
-  prove every pair in pairs { pairing.is_allowed(pair, children, scores) }
-  prove every pair in pairs { pairing.has_no_blank(pair, children) }
+  tightening = tighten(loosest, children, measures, standard)
+  proof pairing.part_is_among(tightening.pairs, tightening.dropped, loosest)
+  prove every pair in tightening.pairs { pairing.is_allowed(pair, children, scores) }
+  prove every pair in tightening.pairs { pairing.has_no_blank(pair, children) }
 
   Matching {
     before: measures.map(each => balance.compare_on(each, joined, others, standard.max_gap)),
     measures,
     log_odds: fit.log_odds,
-    rounds,
-    unmatched: unmatched.find(children, pairs, dropped),
-    pairs,
-    dropped,
+    unmatched: unmatched.find(children, tightening.pairs, tightening.dropped),
+    tightening,
   }
 }

@@ -60,8 +60,8 @@ test "too few pairs aren't tightened" {
 test "a typical club is balanced with most of its participants" {
   roster = made_up_roster(each(0..5), 1500)
   matching = match_children(roster, usual)
-  expect matching.last_round().passes()
-  expect matching.pairs.size * 2 > roster.participant_count()
+  expect matching.tightening.last_round().passes()
+  expect matching.tightening.pairs.size * 2 > roster.participant_count()
 }
 
 test "no id is in two pairs, and every participant is counted" (seed: u32, count: u8) {
@@ -69,7 +69,7 @@ test "no id is in two pairs, and every participant is counted" (seed: u32, count
   matching = match_children(roster, Standard { max_gap: 0.1, min_pairs: 6 })
 
   var seen = Set<Text>()
-  for pair in matching.pairs {
+  for pair in matching.tightening.pairs {
     expect seen.add(roster.children[pair.participant].id)
     expect seen.add(roster.children[pair.nonparticipant].id)
   }
@@ -97,7 +97,7 @@ test "pairs are close in log odds, and the first round leaves no two close child
   matched = match_children(roster, Standard { max_gap: 0.1, min_pairs: 999 })
   log_odds = matched.log_odds
   limit = plain.closeness_limit(sample, log_odds)
-  for pair in matched.pairs {
+  for pair in matched.tightening.pairs {
     expect (log_odds[pair.participant] - log_odds[pair.nonparticipant]).abs() <= limit + 1e-12
   }
 
@@ -107,7 +107,7 @@ test "pairs are close in log odds, and the first round leaves no two close child
     school = roster.children[each.participant].school
     for at, other in roster.children {
       if other.joined or other.school != school or is_set_aside[at] { continue }
-      expect matched.pairs.any(pair => pair.nonparticipant == at)
+      expect matched.tightening.pairs.any(pair => pair.nonparticipant == at)
         or (log_odds[each.participant] - log_odds[at]).abs() > max(limit - 1e-12, 0.0)
     }
   }
@@ -115,7 +115,7 @@ test "pairs are close in log odds, and the first round leaves no two close child
 
 // The first round's pairs by id, closest first, which is the reverse of how they'd be dropped.
 fn first_round(roster: Roster) -> List<(Text, Text)> {
-  match_children(roster, Standard { max_gap: 0.1, min_pairs: 999 }).pairs.map(pair => {
+  match_children(roster, Standard { max_gap: 0.1, min_pairs: 999 }).tightening.pairs.map(pair => {
     (Text(roster.children[pair.participant].id), Text(roster.children[pair.nonparticipant].id))
   })
 }

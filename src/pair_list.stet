@@ -18,7 +18,7 @@ pub fn first_line() -> Text { header.join(",") + "\n" }
 
 pub fn csv_of(children: [Child], matched: Matching) -> Text {
   var rows = List<List<Text>>()
-  for pair in matched.pairs {
+  for pair in matched.tightening.pairs {
     rows.push([
       children[pair.participant].school,
       children[pair.participant].id,

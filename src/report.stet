@@ -96,7 +96,7 @@ fn tightening(roster: Roster, matched: Matching, standard: Standard) -> Text {
   name = if standard.is_aimed { "Aimed tightening" } else { "Tightening" }
   title = "{name}, until no gap is over {standard.max_gap} standard deviations (SD), with at least "
     + "{standard.min_pairs.with_commas()} pairs"
-  table_of_rounds(title, roster, matched, matched.rounds)
+  table_of_rounds(title, roster, matched, matched.tightening.rounds)
 }
 
 // A section and the blank line after it, or nothing if no pair with both outcomes was dropped.
@@ -137,7 +137,7 @@ fn widest_gap(roster: Roster, matched: Matching, round: Check) -> List<Text> {
 
 fn participants(roster: Roster, matched: Matching) -> Text {
   var rows: List<List<Text>> = [
-    [matched.pairs.size.with_commas(), "paired"],
+    [matched.tightening.pairs.size.with_commas(), "paired"],
     [matched.unmatched.size.with_commas(), "unmatched"],
   ]
 
@@ -164,7 +164,7 @@ fn backgrounds(roster: Roster, matched: Matching) -> Text {
 
   for at, measure in matched.measures {
     before = matched.before[at].figures
-    after = matched.last_round().comparisons[at]
+    after = matched.tightening.last_round().comparisons[at]
     style = style_for(measure, max(largest_average(before), largest_average(after.figures)))
     rows.push(
       [measure.label(roster)]
@@ -230,24 +230,26 @@ table verdict_words(verdict: Verdict) -> Str {
 
 fn finding(roster: Roster, analyzed: Analysis, standard: Standard) -> Text {
   matched = analyzed.matching
+  round = analyzed.deciding_round()
   needed = "{standard.min_pairs.with_commas()} are needed"
   match analyzed.finding {
     :shown(estimate) => shown(roster, analyzed, estimate) + "\n" + hidden_bias(estimate.effect)
-    :too_few_pairs =>
-      withheld("There are too few pairs: {matched.pairs.size.with_commas()}, and {needed}.")
+    :too_few_pairs => withheld(
+      "There are too few pairs: {matched.tightening.pairs.size.with_commas()}, and {needed}."
+    )
     :out_of_balance => withheld(
       "Tighter matching would leave too few pairs, and these are still out of balance:",
-      failures(roster, matched, matched.last_round()),
+      failures(roster, matched, round),
     )
     :too_few_outcomes(count) =>
       withheld("Too few pairs have both outcomes: {count.with_commas()}, and {needed}.")
-    :outcomes_out_of_balance(recheck) => withheld(
-      "Only {recheck.pair_count.with_commas()} pairs have both outcomes, and among them these are out of balance:",
-      failures(roster, matched, recheck),
+    :outcomes_out_of_balance => withheld(
+      "Only {round.pair_count.with_commas()} pairs have both outcomes, and among them these are out of balance:",
+      failures(roster, matched, round),
     )
-    :still_out_of_balance(recheck) => withheld(
+    :still_out_of_balance => withheld(
       "Too few pairs with both outcomes are left to tighten, and these are still out of balance:",
-      failures(roster, matched, recheck),
+      failures(roster, matched, round),
     )
   }
 }
@@ -273,7 +275,7 @@ fn shown(roster: Roster, analyzed: Analysis, estimate: Estimate) -> Text {
   ]
 
   dropped = analyzed.selection?.dropped.size else 0
-  blank = analyzed.matching.pairs.size - estimate.pair_count - dropped
+  blank = analyzed.matching.tightening.pairs.size - estimate.pair_count - dropped
   left_out = "It leaves out {blank.with_noun("pair", "pairs")} with a blank outcome"
   if dropped > 0 {
     lines.push("{left_out}, and {dropped.with_commas()} more to restore balance.")

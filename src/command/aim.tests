@@ -57,7 +57,7 @@ test "--aim drops two of 103 pairs at a time, but leaves --min-pairs" with scena
 // The first round's pairs without --aim, closest first.
 fn first_couples(sample: Drawn) -> List<Couple> {
   roster = sample.study().roster
-  matching.match_children(roster, Standard { max_gap: 0.1, min_pairs: 999 }).pairs
+  matching.match_children(roster, Standard { max_gap: 0.1, min_pairs: 999 }).tightening.pairs
     .map(pair => Couple {
       participant: sample.pupil(roster.children[pair.participant].id),
       partner: sample.pupil(roster.children[pair.nonparticipant].id),
