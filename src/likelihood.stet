@@ -9,7 +9,7 @@ const pull = 0.16
 // The fit is done when a step would lower the loss by about this much for each child.
 const tolerance = 1e-13
 
-// The model has a weight for each measure, and then one more for the intercept.
+// The model has a weight for each axis, and then one more for the intercept.
 type Model { profiles: [Profile], joined: [Bool] }
 
 pub fn probability(log_odds: F64) -> F64 { 1.0 / (1.0 + (-log_odds).exp()) }
@@ -26,18 +26,18 @@ pub fn Fit.flattened(self) -> Fit {
 // good to 1e-16 of its size, and each weight is involved in far fewer than 100 operations.
 pub fn Fit.rounding_error(self, profiles: [Profile]) -> F64 {
   sizes = profiles.map(profile => {
-    profile.terms.sum(term => (@weights[term.measure] * term.value).abs())
+    profile.terms.sum(term => (@weights[term.axis] * term.value).abs())
   })
 
   intercept = @weights[@weights.size - 1]
   (intercept.abs() + (sizes.max() else 0.0)) * F64(@weights.size) * 1e-14
 }
 
-pub fn fit(profiles: [Profile], joined: [Bool], measure_count: Size) -> Fit {
+pub fn fit(profiles: [Profile], joined: [Bool], axis_count: Size) -> Fit {
   require profiles.size == joined.size
 
   model = Model { profiles, joined }
-  var weights = List.filled(measure_count + 1, 0.0)
+  var weights = List.filled(axis_count + 1, 0.0)
   while model.improve(edit weights) {}
   Fit { log_odds: model.log_odds(weights), weights }
 }
@@ -45,7 +45,7 @@ pub fn fit(profiles: [Profile], joined: [Bool], measure_count: Size) -> Fit {
 fn Model.log_odds(self, weights: [F64]) -> List<F64> {
   intercept = weights[weights.size - 1]
   @profiles.map(profile => {
-    intercept + profile.terms.sum(term => weights[term.measure] * term.value)
+    intercept + profile.terms.sum(term => weights[term.axis] * term.value)
   })
 }
 
@@ -63,7 +63,7 @@ fn Model.loss(self, weights: [F64]) -> F64 {
 fn Model.gather(self, amounts: [F64], weights: [F64]) -> List<F64> {
   var totals = weights.map(weight => pull * weight)
   for child, profile in @profiles {
-    for term in profile.terms { totals[term.measure] += amounts[child] * term.value }
+    for term in profile.terms { totals[term.axis] += amounts[child] * term.value }
   }
 
   totals[weights.size - 1] += math.sum(amounts)

@@ -1,14 +1,12 @@
 import random
-import ./profile { Term }
+import ./profile { term_at }
 
 fn profile_of(values: [F64]) -> Profile {
-  Profile {
-    terms: List.filled_by(values.size, measure => Term { measure, value: values[measure] }),
-  }
+  Profile { terms: List.filled_by(values.size, axis => term_at(axis, values[axis])) }
 }
 
 test "each category's likelihood is the share of it who joined" {
-  profiles = List.filled_by(2000, at => Profile { terms: [Term { measure: at % 2, value: 1.0 }] })
+  profiles = List.filled_by(2000, at => Profile { terms: [term_at(at % 2, 1.0)] })
   joined = List.filled_by(2000, at => if at % 2 == 0 { at < 500 } else { at < 1200 })
   log_odds = fit(profiles, joined, 2).log_odds
   expect probability(log_odds[0]).is_near(0.25, 0.001)

@@ -1,5 +1,5 @@
 import random
-import ./profile { Profile }
+import ./profile { Profile, term_at }
 
 // A child, with all that the pairing knows about them.
 data Row { school: Text, joined: Bool, score: F64, background: F64 = 0.0 }
@@ -12,10 +12,7 @@ fn pairs_of(rows: [Row], step: F64 = 1.0) -> List<(Int, Int)> {
 
   scores = rows.map(row => row.score * step)
   profiles = rows.map(row => Profile {
-    terms: [
-      Term { measure: 0, value: row.score * step, steps: row.score, step },
-      Term { measure: 1, value: row.background * step, steps: row.background, step },
-    ],
+    terms: [term_at(0, row.score, step), term_at(1, row.background, step)],
   })
 
   ruler = Ruler { profiles, weights: [1.0, 0.0], score_error: 1e-14, is_flat: false }

@@ -1,4 +1,4 @@
-// A child's background as a point in space, with a coordinate for each measure.
+// A child's background as a point in space, with an axis for each measure.
 import math
 import ./measure { Measure }
 import ./number { Number }
@@ -8,35 +8,41 @@ import ./roster { Child, Roster }
 // matter. A blank or a category is 1 / √(the share of children who have it). A mismatch on a rare
 // one upsets the balance more, so it has to count as farther.
 pub data Term {
-  measure: Size,
+  axis: Size,  // The axes have an order of their own, which `axes_of` gives.
   value: F64,
-  steps: F64 = 0.0,  // A number's place on its column's grid.
-  step: F64 = 0.0,   // What one of those steps adds to the value.
+  place: Place,
 }
 
+// The same coordinate in whole steps along its axis. A number's steps are those of its column's
+// grid. A blank or a category is one step from not having it.
+pub data Place { steps: F64, value_per_step: F64 }
+
 Term is Ordered
+Place is Ordered
 
 // The difference between two of one column's numbers, or 0 for categories. It's taken in whole
 // steps, so that equal differences come out equal wherever they are.
-pub fn Term.minus(self, other: Term) -> F64 { (@steps - other.steps) * @step }
+pub fn Term.minus(self, other: Term) -> F64 {
+  (@place.steps - other.place.steps) * @place.value_per_step
+}
 
 // One term for each background column, in the same order for every child. Other coordinates are 0.
 pub data Profile { terms: List<Term> }
 
-// Sums over the coordinates of two profiles' differences: squared, and times the measure's weight.
+// Sums over the coordinates of two profiles' differences: squared, and times the axis's weight.
 pub data Differences { squared: F64, weighted: F64 }
 
 pub fn Profile.differences(self, other: Profile, weights: [F64]) -> Differences {
   var squared = 0.0, weighted = 0.0
   for at, a in @terms {
     b = other.terms[at]
-    if a.measure == b.measure {
+    if a.axis == b.axis {
       difference = a.minus(b)
       squared += difference * difference
-      weighted += weights[a.measure] * difference
+      weighted += weights[a.axis] * difference
     } else {
       squared += a.value * a.value + b.value * b.value
-      weighted += weights[a.measure] * a.value - weights[b.measure] * b.value
+      weighted += weights[a.axis] * a.value - weights[b.axis] * b.value
     }
   }
 
@@ -76,36 +82,78 @@ pub fn standard_scores(values: [F64]) -> List<F64> {
 pub fn deviation_of(values: [F64]) -> F64 { Scale(values).deviation }
 
 // Returns a profile for each child. The profiles are the same to the last bit in any units, and in
-// whatever order the columns were named. A term's measure is less than `measures.size`.
+// whatever order the columns were named. There are `measures.size` axes.
 pub fn profiles_of(roster: Roster, measures: [Measure]) -> List<Profile> {
-  ordered = measures.sorted_by(each => (each is :category(_, _), each.column_name(roster)))
-  var positions = Map<Measure, Size>()
-  for position, measure in ordered { positions[measure] = position }
+  children = roster.children
+  axes = axes_of(roster, measures)
+  numbers = List.filled_by(roster.number_names.size, column => NumberColumn(children, column, axes))
+  categories =
+    List.filled_by(roster.category_names.size, column => category_terms(children, column, axes))
 
-  grids = List.filled_by(roster.number_names.size, column => {
-    Grid(roster.children.filter_map(child => child.numbers[column]))
-  })
-
-  var profiles = roster.children.map(child => raw_profile(child, grids, positions))
-  var values = List.filled(measures.size, List<F64>())
-  for profile in profiles {
-    for term in profile.terms { values[term.measure].push(term.steps) }
-  }
-
-  scales = values.map(each => Scale(each))
-  for edit profile in profiles {
-    for edit term in profile.terms {
-      if ordered[term.measure] is :number(_) {
-        scale = scales[term.measure]
-        term.value = scale.standardize(term.steps)
-        term.step = if scale.deviation == 0.0 { 0.0 } else { 1.0 / scale.deviation }
-      } else {
-        term.value = (F64(roster.children.size) / F64(values[term.measure].size)).sqrt()
-      }
+  children.map(child => {
+    var terms = List<Term>()
+    for column, cell in child.numbers { terms.push(numbers[column].term_for(cell)) }
+    for column, value in child.categories {
+      terms.push(categories[column].get(value) else panic("each value has a term"))
     }
+
+    terms.sort_by(term => term.axis)
+    Profile { terms }
+  })
+}
+
+type Axes = Map<Measure, Size>
+
+// Number columns come first, and each kind goes by name. The measures are in the order of the
+// options, which mustn't change the order in which floats are added up.
+fn axes_of(roster: Roster, measures: [Measure]) -> Axes {
+  ordered = measures.sorted_by(each => (each is :category(_, _), each.column_name(roster)))
+  var axes = Map<Measure, Size>()
+  for axis, measure in ordered { axes[measure] = axis }
+  axes
+}
+
+fn axis_of(measure: Measure, axes: Axes) -> Size {
+  axes.get(measure) else panic("the measures cover every cell")
+}
+
+// The term for a blank or a category that `count` of the children have.
+fn yes_or_no_term(axis: Size, count: Int, children: [Child]) -> Term {
+  value = (F64(children.size) / F64(count)).sqrt()
+  Term { axis, value, place: Place { steps: 1.0, value_per_step: value } }
+}
+
+// The term for each of a category column's values.
+fn category_terms(children: [Child], column: Size, axes: Axes) -> Map<Text, Term> {
+  var counts = Map<Text, Int>(), terms = Map<Text, Term>()
+  for child in children { counts.increment(child.categories[column]) }
+  for value, count in counts {
+    terms[value] = yes_or_no_term(axis_of(:category(column, value), axes), count, children)
   }
 
-  profiles
+  terms
+}
+
+// What it takes to turn a number column's cells into terms. The scale is of steps on the grid.
+type NumberColumn { axis: Size, grid: Grid, scale: Scale, blank: Term? }
+
+fn NumberColumn.new(children: [Child], column: Size, axes: Axes) -> NumberColumn {
+  numbers = children.filter_map(child => child.numbers[column])
+  grid = Grid(numbers)
+  blank_count = children.size - numbers.size
+  NumberColumn {
+    axis: axis_of(:number(column), axes),
+    grid,
+    scale: Scale(numbers.map(number => grid.steps_to(number))),
+    blank: axes.get(:blank(column)).map(axis => yes_or_no_term(axis, blank_count, children)),
+  }
+}
+
+fn NumberColumn.term_for(self, cell: Number?) -> Term {
+  number = cell else return @blank else panic("a column with a blank has a measure for it")
+  steps = @grid.steps_to(number)
+  value_per_step = if @scale.deviation == 0.0 { 0.0 } else { 1.0 / @scale.deviation }
+  Term { axis: @axis, value: @scale.standardize(steps), place: Place { steps, value_per_step } }
 }
 
 // The widest even steps that reach all of a column's numbers from its first, in millionths.
@@ -121,27 +169,4 @@ fn Grid.new(numbers: [Number]) -> Grid {
 // This is a whole number that's under 2^53, so it's exact, and so is the difference between two.
 fn Grid.steps_to(self, number: Number) -> F64 {
   if @width == 0 { 0.0 } else { F64((number.units - @start) / @width) }
-}
-
-// The child's terms, before they're scaled.
-fn raw_profile(child: Child, grids: [Grid], positions: Map<Measure, Size>) -> Profile {
-  var terms = List<Term>()
-  for column, cell in child.numbers {
-    terms.push(match cell {
-      some(number) => term_for(:number(column), grids[column].steps_to(number), positions)
-      none => term_for(:blank(column), 0.0, positions)
-    })
-  }
-
-  for column, value in child.categories {
-    terms.push(term_for(:category(column, value), 0.0, positions))
-  }
-
-  terms.sort_by(term => term.measure)
-  Profile { terms }
-}
-
-fn term_for(measure: Measure, steps: F64, positions: Map<Measure, Size>) -> Term {
-  position = positions.get(measure) else panic("the measures cover every cell")
-  Term { measure: position, value: 0.0, steps }
 }

@@ -1,6 +1,10 @@
 import ./measure { measures_of }
 import ./number { Number }
 
+pub fn term_at(axis: Size, steps: F64, value_per_step: F64 = 1.0) -> Term {
+  Term { axis, value: steps * value_per_step, place: Place { steps, value_per_step } }
+}
+
 fn profiles_for(cells: [(Number?, Text)]) -> List<Profile> {
   children = List.filled_by(cells.size, at => {
     (number, category) = cells[at]
