@@ -17,10 +17,8 @@ pub fn probability(log_odds: F64) -> F64 { 1.0 / (1.0 + (-log_odds).exp()) }
 // Each child's log odds of joining, and the model's weights that give them.
 pub data Fit { log_odds: List<F64>, weights: List<F64> }
 
-// A fit of the same shape that tells no children apart.
-pub fn Fit.flattened(self) -> Fit {
-  Fit { log_odds: @log_odds.map(_ => 0.0), weights: @weights.map(_ => 0.0) }
-}
+// The last weight is the intercept, and each of the others is an axis's.
+pub fn Fit.axis_count(self) -> Size { @weights.size - 1 }
 
 // The most that rounding can put into the difference between two children's log odds. A float is
 // good to 1e-16 of its size, and each weight is involved in far fewer than 100 operations.

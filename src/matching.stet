@@ -310,11 +310,14 @@ pub fn match_children(roster: Roster, standard: Standard) -> Matching {
 
   // If the backgrounds say nothing about joining, the log odds differ only by rounding and by the
   // regression's pull. In standard deviations, that would look like a real spread.
-  says_nothing = measures.all(each => group.have_one_average(each, joined, others))
-  guide = if says_nothing { fit.flattened() } else { fit }
-  scores = profile.standard_scores(guide.log_odds)
+  ruler = if measures.all(each => group.have_one_average(each, joined, others)) {
+    Ruler.by_background(profiles, measures.size)
+  } else {
+    Ruler.by_likelihood(profiles, fit)
+  }
 
-  loosest = pairing.closest_first(Candidates { children, scores, ruler: Ruler(profiles, guide) })
+  spec scores = ruler.scores
+  loosest = pairing.closest_first(Candidates { children, ruler })
   tightening = tighten(loosest, children, measures, standard)
   proof pairing.part_is_among(tightening.pairs, tightening.dropped, loosest)
   prove every pair in tightening.pairs { pairing.is_allowed(pair, children, scores) }

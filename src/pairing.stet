@@ -3,12 +3,12 @@ import ./distance { Ruler }
 import ./profile { Term }
 import ./roster { Child }
 
-// The most that a pair's scores may differ by. That's 0.2, and a little room so that rounding
-// doesn't choose among the children who are just that far away.
-const caliper = 0.200_000_001
+// The caliper, and a little room so that rounding doesn't choose among the children who are just
+// that far away.
+const widest_gap = distance.caliper + 1e-9
 
-// Each list has an item for each child. A score is the log odds of joining, in standard deviations.
-pub data Candidates { children: [Child], scores: [F64], ruler: Ruler }
+// The ruler measures these same children, in the same order.
+pub data Candidates { children: [Child], ruler: Ruler }
 
 // The children are positions in the roster.
 pub data Pair { participant: Size, nonparticipant: Size, distance: F64 }
@@ -61,7 +61,7 @@ pub spec fn has_no_blank(pair: Pair, children: [Child]) -> Bool {
 // Returns the participant and the nonparticipant, or none if two children can't make a pair.
 fn Candidates.sides(self, child: Size, other: Size) -> (Size, Size)? {
   claim if result is some((participant, nonparticipant)) {
-    is_allowed(Pair { participant, nonparticipant, distance: 0.0 }, @children, @scores)
+    is_allowed(Pair { participant, nonparticipant, distance: 0.0 }, @children, @ruler.scores)
       and (result == (child, other) or result == (other, child))
   }
 
@@ -73,8 +73,8 @@ fn Candidates.sides(self, child: Size, other: Size) -> (Size, Size)? {
     (other, child)
   }
 
-  gap = (@scores[participant] - @scores[nonparticipant]).abs()
-  if gap <= caliper { (participant, nonparticipant) } else { none }
+  gap = (@ruler.scores[participant] - @ruler.scores[nonparticipant]).abs()
+  if gap <= widest_gap { (participant, nonparticipant) } else { none }
 }
 
 // No two pairs tie in this order, which `closest_first` needs in order to end.
@@ -85,7 +85,7 @@ pub fn Pair.comes_before(self, other: Pair) -> Bool {
 
 // In this order, all who could pair with a child are next to each other.
 fn Candidates.search_key(self, child: Size) -> (Str, Bool, F64) {
-  (@children[child].school, @children[child].joined, @scores[child])
+  (@children[child].school, @children[child].joined, @ruler.scores[child])
 }
 
 // Children with the same key here make equally close pairs with anyone.
@@ -134,7 +134,7 @@ fn Candidates.closest_pair(self, child: Size, edit groups: [Twins], is_paired: [
       (participant, nonparticipant) = @sides(child, other) else break
 
       // From here on, everyone is farther away than the best pair is.
-      least = @ruler.least_from(child, other, @scores[other] - score)
+      least = @ruler.least_from(child, other, @ruler.scores[other] - score)
       if best is some(closest) and least > closest.distance { break }
 
       if not is_paired[other] {
@@ -151,7 +151,7 @@ fn Candidates.closest_pair(self, child: Size, edit groups: [Twins], is_paired: [
 }
 
 spec fn is_available(pair: Pair, candidates: Candidates, is_paired: [Bool]) -> Bool {
-  is_allowed(pair, candidates.children, candidates.scores)
+  is_allowed(pair, candidates.children, candidates.ruler.scores)
     and has_no_blank(pair, candidates.children)
     and is_paired.get(pair.participant) == false
     and is_paired.get(pair.nonparticipant) == false
@@ -165,7 +165,10 @@ spec fn is_available(pair: Pair, candidates: Candidates, is_paired: [Bool]) -> B
 // such children. That gives the same pairs, for a few searches per child.
 pub fn closest_first(candidates: Candidates) -> List<Pair> {
   claim share_no_child(result, candidates.children)
-  claim every pair in result { is_allowed(pair, candidates.children, candidates.scores) }
+  claim every pair in result {
+    is_allowed(pair, candidates.children, candidates.ruler.scores)
+  }
+
   claim every pair in result { has_no_blank(pair, candidates.children) }
 
   count = candidates.children.size
@@ -181,7 +184,10 @@ pub fn closest_first(candidates: Candidates) -> List<Pair> {
   var waiting = order.filter(child => candidates.children[child].joined), chain = List<Size>()
   while (chain.pop() else waiting.pop()) is some(child) {
     invariant every each in 0..count { appearances(pairs, each) == Int(is_paired[each]) }
-    invariant every pair in pairs { is_allowed(pair, candidates.children, candidates.scores) }
+    invariant every pair in pairs {
+      is_allowed(pair, candidates.children, candidates.ruler.scores)
+    }
+
     invariant every pair in pairs { has_no_blank(pair, candidates.children) }
     invariant are_complete(groups, candidates.children)
     invariant every each in chain { is_complete(candidates.children, each) }

@@ -15,8 +15,8 @@ fn pairs_of(rows: [Row], step: F64 = 1.0) -> List<(Int, Int)> {
     terms: [term_at(0, row.score, step), term_at(1, row.background, step)],
   })
 
-  ruler = Ruler { profiles, weights: [1.0, 0.0], score_error: 1e-14, is_flat: false }
-  pairs = closest_first(Candidates { children, scores, ruler })
+  ruler = Ruler { profiles, scores, weights: [1.0, 0.0], order: :by_score(1e-14) }
+  pairs = closest_first(Candidates { children, ruler })
   pairs.map(pair => (Int(pair.participant), Int(pair.nonparticipant)))
 }
 

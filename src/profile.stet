@@ -87,8 +87,7 @@ pub fn profiles_of(roster: Roster, measures: [Measure]) -> List<Profile> {
   children = roster.children
   axes = axes_of(roster, measures)
   numbers = List.filled_by(roster.number_names.size, column => NumberColumn(children, column, axes))
-  categories =
-    List.filled_by(roster.category_names.size, column => category_terms(children, column, axes))
+  categories = category_terms(roster, axes)
 
   children.map(child => {
     var terms = List<Term>()
@@ -123,12 +122,19 @@ fn yes_or_no_term(axis: Size, count: Int, children: [Child]) -> Term {
   Term { axis, value, place: Place { steps: 1.0, value_per_step: value } }
 }
 
-// The term for each of a category column's values.
-fn category_terms(children: [Child], column: Size, axes: Axes) -> Map<Text, Term> {
-  var counts = Map<Text, Int>(), terms = Map<Text, Term>()
-  for child in children { counts.increment(child.categories[column]) }
-  for value, count in counts {
-    terms[value] = yes_or_no_term(axis_of(:category(column, value), axes), count, children)
+// For each category column, the term for each of its values.
+fn category_terms(roster: Roster, axes: Axes) -> List<Map<Text, Term>> {
+  var counts = roster.category_names.map(_ => Map<Text, Int>())
+  for child in roster.children {
+    for column, value in child.categories { counts[column].increment(value) }
+  }
+
+  var terms = counts.map(_ => Map<Text, Term>())
+  for column, values in counts {
+    for value, count in values {
+      terms[column][value] =
+        yes_or_no_term(axis_of(:category(column, value), axes), count, roster.children)
+    }
   }
 
   terms
