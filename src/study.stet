@@ -103,12 +103,6 @@ fn assign_columns(header: [Text], names: [Text], edit used: List<Size>) -> List<
   positions
 }
 
-// Two stray quotes make one cell of all the rows between them. The cell mustn't be trimmed first,
-// since in the first or last column, its only line break can be at one end.
-fn may_hold_rows(cell: Str, column_count: Int) -> Bool {
-  cell.has('\n') and cell.count(",") >= column_count - 1
-}
-
 fn trimmed(row: [Text]) -> List<Text> { row.map(cell => Text(unicode.trim(cell))) }
 
 pub data Cell { position: Size, text: Text }
@@ -174,6 +168,74 @@ fn read_child(cells: ChildCells) -> Child {
   }
 }
 
+// Two stray quotes make one cell of all the rows between them. The cell mustn't be trimmed first,
+// since in the first or last column, its only line break can be at one end.
+fn may_hold_rows(cell: Str, column_count: Int) -> Bool {
+  cell.has('\n') and cell.count(",") >= column_count - 1
+}
+
+fn check_shape(row: [Text], line: Int, column_count: Int) {
+  if row.any(cell => may_hold_rows(cell, column_count)) { fail Problem.swallowed_rows(line) }
+  if row.size != column_count { fail Problem.bad_row(line, :wrong_cell_count) }
+}
+
+// What the rows have said so far, in the file's order.
+type Rows {
+  children: List<Child>,
+  ids: Set<Text>,
+  outcomes: Outcomes,
+  has_nonzero: List<Bool>,  // For each number column, as it's written and before any rounding.
+}
+  claim @children.all_distinct(child => child.id)
+  claim every child in @children { @ids.has(child.id) }
+
+fn Rows.new(layout: Layout) -> Rows {
+  Rows { children: [], ids: Set(), outcomes: Map(), has_nonzero: layout.numbers.map(_ => false) }
+}
+
+fn Rows.add(edit self, row: [Text], layout: Layout) {
+  child = read_child(layout.child_cells(row))
+  if not @ids.add(child.id) { fail BadCell { position: layout.id, flaw: :repeated_id } }
+  if read_number(cell_at(row, layout.outcome)) is some(outcome) { @outcomes[child.id] = outcome }
+  @children.push(child)
+
+  for column, position in layout.numbers {
+    @has_nonzero[column] = @has_nonzero[column] or number.is_nonzero(row[position])
+  }
+}
+
+// Reads the rows below the headings, and stops at the first that's bad.
+fn read_rows(edit reader: csv.Reader, headings: [Text], layout: Layout) -> Rows {
+  var rows = Rows(layout)
+  while reader.next() {
+    check_shape(reader.row, reader.line, headings.size)
+    rows.add(trimmed(reader.row), layout) catch BadCell(bad) {
+      fail Problem.bad_cell(reader.line, headings[bad.position], bad.flaw)
+    }
+  }
+
+  rows
+}
+
+// A column that's lost in rounding would look balanced, however the groups differ.
+fn check_number_sizes(rows: Rows, names: [Text]) {
+  for column, name in names {
+    if rows.has_nonzero[column]
+        and rows.children.all(child => (child.numbers[column] else 0) == 0) {
+      fail Problem.column_too_small(name)
+    }
+  }
+}
+
+fn check_category_values(children: [Child], names: [Text]) {
+  claim if succeeds { roster.have_few_values(children, names.size) }
+
+  for column, name in names {
+    count = Set.of(children.map(child => child.categories[column])).size
+    if count > max_category_values { fail Problem.too_many_values(name, count) }
+  }
+}
+
 // Ties in the matching go to the earlier child. But files are often sorted by outcome, and are
 // sometimes given their ids afterward, so neither the rows' order nor the ids' may decide a tie.
 fn in_neutral_order(take children: List<Child>) -> List<Child> {
@@ -201,55 +263,15 @@ fn in_neutral_order(take children: List<Child>) -> List<Child> {
   ordered
 }
 
-fn check_category_values(children: [Child], names: [Text]) {
-  claim if succeeds { roster.have_few_values(children, names.size) }
-
-  for column, name in names {
-    count = Set.of(children.map(child => child.categories[column])).size
-    if count > max_category_values { fail Problem.too_many_values(name, count) }
-  }
-}
-
 pub fn parse(text: Str, columns: Columns) -> Study {
   // `csv.named_reader` would refuse a repeated heading, even of a column that isn't used.
   var reader = csv.reader(text, ',')
   headings = if reader.next() { trimmed(reader.row) } else { [] }
   layout = Layout(headings, columns)
+  rows = read_rows(edit reader, headings, layout)
+  check_number_sizes(rows, columns.numbers)
 
-  var children = List<Child>(), ids = Set<Text>(), outcomes = Map<Text, Number>()
-  var has_nonzero = layout.numbers.map(_ => false)
-  while reader.next() {
-    invariant every child in children { ids.has(child.id) }
-
-    if reader.row.any(cell => may_hold_rows(cell, headings.size)) {
-      fail Problem.swallowed_rows(reader.line)
-    }
-
-    if reader.row.size != headings.size { fail Problem.bad_row(reader.line, :wrong_cell_count) }
-
-    row = trimmed(reader.row)
-    {
-      child = read_child(layout.child_cells(row))
-      if not ids.add(child.id) { fail BadCell { position: layout.id, flaw: :repeated_id } }
-      if read_number(cell_at(row, layout.outcome)) is some(outcome) { outcomes[child.id] = outcome }
-
-      children.push(child)
-    } catch BadCell(bad) {
-      fail Problem.bad_cell(reader.line, headings[bad.position], bad.flaw)
-    }
-
-    for column, position in layout.numbers {
-      has_nonzero[column] = has_nonzero[column] or number.is_nonzero(row[position])
-    }
-  }
-
-  // A column that's lost in rounding would look balanced, however the groups differ.
-  for column, name in columns.numbers {
-    if has_nonzero[column] and children.all(child => (child.numbers[column] else 0) == 0) {
-      fail Problem.column_too_small(name)
-    }
-  }
-
+  Rows { children, outcomes, .. } = take rows
   ordered = in_neutral_order(children)
   check_category_values(ordered, columns.categories)
   Study { roster: Roster(columns.numbers, columns.categories, ordered), outcomes }
