@@ -85,11 +85,13 @@ pub fn Group.sums_on(self, measure: Measure) -> Sums {
   Sums(@values_on(measure))
 }
 
+pub fn Group.count_in(self, column: Size, value: Text) -> Int { @tally.get((column, value)) else 0 }
+
 fn Group.sums_in(self, column: Size, value: Text) -> Sums {
   claim result.values == cells_of(:category(column, value), @children, @members)
 
   spec cells = cells_of(:category(column, value), @children, @members)
-  Sums.of_share(proof_only(cells), @members.size, @tally.get((column, value)) else 0)
+  Sums.of_share(proof_only(cells), @members.size, @count_in(column, value))
 }
 
 pub spec fn averages_are_equal(a: [Number], b: [Number]) -> Bool {

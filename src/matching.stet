@@ -303,10 +303,10 @@ pub fn match_children(roster: Roster, standard: Standard) -> Matching {
 
   children = roster.children
   measures = measure.measures_of(roster)
-  profiles = profile.profiles_of(roster, measures)
-  fit = likelihood.fit(profiles, children.map(child => child.joined), measures.size)
   joined = everyone(children, joined: true)
   others = everyone(children, joined: false)
+  profiles = profile.profiles_of(roster, measures, [joined, others])
+  fit = likelihood.fit(profiles, children.map(child => child.joined), measures.size)
 
   // If the backgrounds say nothing about joining, the log odds differ only by rounding and by the
   // regression's pull. In standard deviations, that would look like a real spread.

@@ -1,5 +1,6 @@
 // A child's background as a point in space, with an axis for each measure.
 import math
+import ./group { Group }
 import ./measure { Measure }
 import ./number { Number }
 import ./roster { Child, Roster }
@@ -82,12 +83,13 @@ pub fn standard_scores(values: [F64]) -> List<F64> {
 pub fn deviation_of(values: [F64]) -> F64 { Scale(values).deviation }
 
 // Returns a profile for each child. The profiles are the same to the last bit in any units, and in
-// whatever order the columns were named. There are `measures.size` axes.
-pub fn profiles_of(roster: Roster, measures: [Measure]) -> List<Profile> {
+// whatever order the columns were named. There are `measures.size` axes. Each child is in just one
+// of the `groups`, which have already counted their categories.
+pub fn profiles_of(roster: Roster, measures: [Measure], groups: [Group]) -> List<Profile> {
   children = roster.children
   axes = axes_of(roster, measures)
   numbers = List.filled_by(roster.number_names.size, column => NumberColumn(children, column, axes))
-  categories = category_terms(roster, axes)
+  categories = category_terms(roster, groups, axes)
 
   children.map(child => {
     var terms = List<Term>()
@@ -112,10 +114,6 @@ fn axes_of(roster: Roster, measures: [Measure]) -> Axes {
   axes
 }
 
-fn axis_of(measure: Measure, axes: Axes) -> Size {
-  axes.get(measure) else panic("the measures cover every cell")
-}
-
 // The term for a blank or a category that `count` of the children have.
 fn yes_or_no_term(axis: Size, count: Int, children: [Child]) -> Term {
   value = (F64(children.size) / F64(count)).sqrt()
@@ -123,18 +121,12 @@ fn yes_or_no_term(axis: Size, count: Int, children: [Child]) -> Term {
 }
 
 // For each category column, the term for each of its values.
-fn category_terms(roster: Roster, axes: Axes) -> List<Map<Text, Term>> {
-  var counts = roster.category_names.map(_ => Map<Text, Int>())
-  for child in roster.children {
-    for column, value in child.categories { counts[column].increment(value) }
-  }
-
-  var terms = counts.map(_ => Map<Text, Term>())
-  for column, values in counts {
-    for value, count in values {
-      terms[column][value] =
-        yes_or_no_term(axis_of(:category(column, value), axes), count, roster.children)
-    }
+fn category_terms(roster: Roster, groups: [Group], axes: Axes) -> List<Map<Text, Term>> {
+  var terms = roster.category_names.map(_ => Map<Text, Term>())
+  for measure, axis in axes {
+    :category(column, value) = measure else continue
+    count = groups.sum(each => each.count_in(column, value))
+    terms[column][value] = yes_or_no_term(axis, count, roster.children)
   }
 
   terms
@@ -148,7 +140,7 @@ fn NumberColumn.new(children: [Child], column: Size, axes: Axes) -> NumberColumn
   grid = Grid(numbers)
   blank_count = children.size - numbers.size
   NumberColumn {
-    axis: axis_of(:number(column), axes),
+    axis: axes.get(:number(column)) else panic("each number column has a measure"),
     grid,
     scale: Scale(numbers.map(number => grid.steps_to(number))),
     blank: axes.get(:blank(column)).map(axis => yes_or_no_term(axis, blank_count, children)),

@@ -12,7 +12,9 @@ fn profiles_for(cells: [(Number?, Text)]) -> List<Profile> {
   })
 
   roster = Roster(["income"], ["lunch"], children)
-  profiles_of(roster, measures_of(roster))
+  profiles_of(roster, measures_of(roster), [
+    Group(children, List.filled_by(cells.size, at => Size(at))),
+  ])
 }
 
 fn Profile.squared_distance(self, other: Profile) -> F64 { @differences(other, [0.0; 4]).squared }
