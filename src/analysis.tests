@@ -1,8 +1,7 @@
 import random
 import ./made_up { Row }
 import ./plain
-
-const usual = Standard { max_gap: 0.1, min_pairs: 30 }
+import ./standards { fewest_pairs, usual }
 
 fn analysis_of(rows: [Row], standard: Standard = usual) -> Analysis {
   analyze(made_up.study_of(rows), standard)
@@ -165,8 +164,7 @@ test "new outcomes and a new order of rows leave the matching as it was" (seed: 
   })
 
   rng.shuffle(edit changed)
-  lenient = Standard { max_gap: 0.1, min_pairs: 6 }
-  expect analysis_of(changed, lenient).matching == analysis_of(rows, lenient).matching
+  expect analysis_of(changed, fewest_pairs).matching == analysis_of(rows, fewest_pairs).matching
 }
 
 // If ties went by row or by id, the participants would get the worst of the children just like

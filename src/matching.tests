@@ -3,9 +3,8 @@ import ./drawn { Drawn, Pupil }
 import ./made_up
 import ./plain
 import ./plain_pairing
+import ./standards { fewest_pairs, untightened, usual }
 import ./study
-
-const usual = Standard { max_gap: 0.1, min_pairs: 30 }
 
 fn made_up_roster(seed: Int, count: Size) -> Roster {
   made_up.study_of(made_up.rows(seed, count, effect: 0.0)).roster
@@ -66,7 +65,7 @@ test "a typical club is balanced with most of its participants" {
 
 test "no id is in two pairs, and every participant is counted" (seed: u32, count: u8) {
   roster = made_up_roster(seed, count)
-  matching = match_children(roster, Standard { max_gap: 0.1, min_pairs: 6 })
+  matching = match_children(roster, fewest_pairs)
 
   var seen = Set<Text>()
   for pair in matching.tightening.pairs {
@@ -94,7 +93,7 @@ test "pairs are close in log odds, and the first round leaves no two close child
 ) {
   sample = Drawn(seed)
   roster = sample.study().roster
-  matched = match_children(roster, Standard { max_gap: 0.1, min_pairs: 999 })
+  matched = match_children(roster, untightened(usual))
   log_odds = matched.log_odds
   limit = plain.closeness_limit(sample, log_odds)
   for pair in matched.tightening.pairs {
@@ -114,8 +113,8 @@ test "pairs are close in log odds, and the first round leaves no two close child
 }
 
 // The first round's pairs by id, closest first, which is the reverse of how they'd be dropped.
-fn first_round(roster: Roster) -> List<(Text, Text)> {
-  match_children(roster, Standard { max_gap: 0.1, min_pairs: 999 }).tightening.pairs.map(pair => {
+pub fn first_round(roster: Roster) -> List<(Text, Text)> {
+  match_children(roster, untightened(usual)).tightening.pairs.map(pair => {
     (Text(roster.children[pair.participant].id), Text(roster.children[pair.nonparticipant].id))
   })
 }

@@ -6,11 +6,13 @@ import ./study { Columns }
 
 pub data Couple { participant: Pupil, partner: Pupil }
 
+pub fn Couple.new(sample: Drawn, participant_id: Str, partner_id: Str) -> Couple {
+  Couple { participant: sample.pupil(participant_id), partner: sample.pupil(partner_id) }
+}
+
 pub fn couples_in(sample: Drawn, output: Printed) -> List<Couple> {
-  output.listed().filter(row => row.status == "paired").map(row => Couple {
-    participant: sample.pupil(row.participant),
-    partner: sample.pupil(row.partner),
-  })
+  paired = output.listed().filter(row => row.status == "paired")
+  paired.map(row => Couple(sample, row.participant, row.partner))
 }
 
 pub fn with_outcomes(couples: [Couple]) -> List<Couple> {

@@ -1,11 +1,10 @@
 import ./made_up
 import ./printed { Printed }
-
-const lenient = Standard { max_gap: 0.1, min_pairs: 6 }
+import ./standards { fewest_pairs }
 
 fn matching_report(rows: Str) -> Text {
   roster = study.parse(made_up.header + rows, made_up.columns).roster
-  of_matching(roster, matching.match_children(roster, lenient), lenient)
+  of_matching(roster, matching.match_children(roster, fewest_pairs), fewest_pairs)
 }
 
 test "the report has the rounds, every participant and every measure" {
@@ -59,7 +58,7 @@ test "a cell can't put control characters or lines of its own in the report" {
 
 // The last paragraphs of the report, for pairs that each have a school to themselves. Each row has
 // the participant's cells from the lunch on, and then the nonparticipant's.
-fn finding_for(pairs: [(Str, Str)], standard: Standard = lenient) -> Text {
+fn finding_for(pairs: [(Str, Str)], standard: Standard = fewest_pairs) -> Text {
   var rows: Text = made_up.header
   for at, (participant, other) in pairs {
     rows += "p{at},s{at},yes,{at},1,{participant}\nn{at},s{at},no,{at},1,{other}\n"
@@ -83,7 +82,7 @@ test "each reason for withholding the estimate is given" {
     """
 }
 
-const aimed = Standard { ..lenient, is_aimed: true }
+const aimed = Standard { ..fewest_pairs, is_aimed: true }
 
 test "if tightening again drops nothing, the finding is worded as it is without --aim" {
   twins = List.filled(5, ("free,1", "free,0"))
@@ -182,7 +181,7 @@ test "in any unit, the difference and the backgrounds' averages are shown to two
   }
 
   input = study.parse(rows, made_up.columns)
-  text = of_analysis(input.roster, analysis.analyze(input, lenient), lenient)
+  text = of_analysis(input.roster, analysis.analyze(input, fewest_pairs), fewest_pairs)
   output = Printed { exit_code: 0, report: text, pairs_file: "" }
   difference = unit * F64(gainers) / 40.0
   expect printed.numbers_in(output.section("Outcome")[1])[0].is_near(difference, 0.05 * difference)

@@ -5,7 +5,7 @@ import ../drawn { Drawn }
 import ../main {
   case_file, expect_report, run_on, small_club, small_club_with_blanks, small_options, with_tool,
 }
-import ../matching { Standard }
+import ../matching
 import ../plain { Couple }
 import ../plain_aim { Target }
 import ../printed { Printed }
@@ -40,11 +40,11 @@ test "--aim tightens again after blank outcomes, and writes the same pairs" with
 }
 
 test "--aim goes for spreads and ranks, and for the first of equal gaps" with scenarios {
-  lenient = "--min-pairs 6 --max-gap 0.25 --aim"
+  options = "--min-pairs 6 --max-gap 0.25 --aim"
   with_tool(() => {
-    expect_report(case_file("skewed.csv"), "-n prior -c lunch {lenient}", "skewed.txt", 0)
-    expect_report(case_file("spread.csv"), "-n prior -c lunch {lenient}", "spread.txt", 0)
-    expect_report(case_file("tied.csv"), "-n prior -c sex -c lunch {lenient}", "tied.txt", 0)
+    expect_report(case_file("skewed.csv"), "-n prior -c lunch {options}", "skewed.txt", 0)
+    expect_report(case_file("spread.csv"), "-n prior -c lunch {options}", "spread.txt", 0)
+    expect_report(case_file("tied.csv"), "-n prior -c sex -c lunch {options}", "tied.txt", 0)
   })
 }
 
@@ -52,16 +52,6 @@ test "--aim drops two of 103 pairs at a time, but leaves --min-pairs" with scena
   with_tool(() => {
     expect_report(case_file("many.csv"), "-n prior --min-pairs 96 --max-gap 0 --aim", "many.txt", 1)
   })
-}
-
-// The first round's pairs without --aim, closest first.
-fn first_couples(sample: Drawn) -> List<Couple> {
-  roster = sample.study().roster
-  matching.match_children(roster, Standard { max_gap: 0.1, min_pairs: 999 }).tightening.pairs
-    .map(pair => Couple {
-      participant: sample.pupil(roster.children[pair.participant].id),
-      partner: sample.pupil(roster.children[pair.nonparticipant].id),
-    })
 }
 
 // What a study put to the test. `restored_balance` is none unless a second tightening dropped
@@ -73,7 +63,8 @@ fn expect_plain_aim(sample: Drawn) -> Tried {
   expect_counts_agree(sample, output)
   expect_true_statuses(sample, output)
 
-  first = plain_aim.tighten(sample, first_couples(sample))
+  loosest = matching.first_round(sample.study().roster).map(ids => Couple(sample, ids.0, ids.1))
+  first = plain_aim.tighten(sample, loosest)
   expect output.round_sizes("Aimed tightening,") == first.round_sizes
   expect plain.couples_in(sample, output).map(each => each.participant.id).sorted()
     == first.couples.map(each => each.participant.id).sorted()

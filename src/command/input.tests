@@ -4,8 +4,8 @@ import server/scenarios { run_command }
 import ../analysis
 import ../made_up
 import ../main { case_file, expect_report, tiny, with_tool }
-import ../matching { Standard }
 import ../report
+import ../standards { lenient }
 import ../study
 
 test "reads a file or standard input" with scenarios {
@@ -42,7 +42,6 @@ test "damaged input is refused or analyzed, with no panic or hang" (position: u1
   if new_byte is some(byte) { input[index] = byte } else { input.truncate(index) }
   _ = tasks.isolated(limits: tasks.Limits { cpu: :total(5s), memory: 1 << 28 }, () => {
     damaged = study.parse(input.utf8_lossy(), made_up.columns) catch _ { return 0 }
-    lenient = Standard { max_gap: 0.25, min_pairs: 6 }
     report.of_analysis(damaged.roster, analysis.analyze(damaged, lenient), lenient).size
   })
 }

@@ -3,8 +3,8 @@ import random
 import server/scenarios { read_file, run_command }
 import ../drawn { Drawn }
 import ../main { case_file, club, expect_report, run_on, six_twins, with_tool }
-import ../matching { Standard }
 import ../printed { Printed }
+import ../standards { untightened }
 
 test "two children aren't paired because both of their scores are blank" with scenarios {
   input = six_twins() + "p7,Oak,yes,,35\nn8,Oak,no,,86\n"
@@ -85,8 +85,7 @@ pub fn expect_counts_agree(sample: Drawn, output: Printed) {
 }
 
 pub fn expect_true_statuses(sample: Drawn, output: Printed) {
-  // With no pair to spare, nothing is tightened, so this run lists the first round's pairs.
-  loosest = run_on(Drawn { ..sample, standard: Standard { ..sample.standard, min_pairs: 999 } })
+  loosest = run_on(Drawn { ..sample, standard: untightened(sample.standard) })
 
   var partners = Set<Text>()
   first_rows = loosest.listed()
