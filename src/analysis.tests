@@ -177,15 +177,6 @@ test "a file that's sorted and numbered by outcome shows no false effect" {
   expect analysis_of(rows).finding is :shown(estimate) and estimate.effect.bias_to_doubt is none
 }
 
-// A plain reading of the rule for one measure, in floats, with a little room for their rounding.
-fn looks_balanced(a: [F64], b: [F64], compares_spreads: Bool) -> Bool {
-  averages = [a, b].map(group => group.sum() / F64(group.size))
-  first = a.sum(value => (value - averages[0]).powi(2)) / F64(a.size)
-  second = b.sum(value => (value - averages[1]).powi(2)) / F64(b.size)
-  (averages[0] - averages[1]).abs() <= 0.1 * ((first + second) / 2.0).sqrt() + 1e-9
-    and (not compares_spreads or max(first, second) <= 2.0 * min(first, second) + 1e-9)
-}
-
 // The values of prior, absences, blank absences and free lunch, straight from the children.
 fn plain_measures(group: [Child]) -> List<List<F64>> {
   [
@@ -206,11 +197,7 @@ test "the verdict and the difference agree with a plain reading of the pairs" {
       analysis.matching.tightening.pairs.map(pair => input.roster.children[pair.nonparticipant])
     (a, b) = (plain_measures(joined), plain_measures(others))
     is_sound = joined.size >= 30
-      and [0, 1, 2, 3].all(at => looks_balanced(a[at], b[at], at < 2))
-      and [0, 1].all(at => {
-        pool = a[at] + b[at]
-        looks_balanced(plain.ranks_of(a[at], pool), plain.ranks_of(b[at], pool), true)
-      })
+      and [0, 1, 2, 3].all(at => plain.values_look_balanced(a[at], b[at], 0.1, is_number: at < 2))
 
     expect (analysis.finding is :shown(_)) == is_sound
 

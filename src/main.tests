@@ -3,7 +3,7 @@
 import server/scenarios { CommandResult, read_file, run_command }
 import ./drawn { Drawn }
 import ./plain { Ending }
-import ./printed { Printed }
+import ./printed { Listed, Printed }
 
 pub const club: [u8] = embed "../examples/club.csv"
 pub const club_report: [u8] = embed "../examples/club.txt"
@@ -38,6 +38,11 @@ pub fn with_tool(scene: fn()) {
 pub fn expect_report(input: Str, options: Str, report_name: Str, exit_code: Int) {
   expect run_command("- {options}", input: input)
     == CommandResult { exit_code, stdout: case_file(report_name) }
+}
+
+// The rows of the pairs file that has this name.
+pub fn read_pairs(name: Str) -> List<Listed> {
+  printed.listed_in(read_file(name) else panic("the file was written"))
 }
 
 pub fn run_on(sample: Drawn, flags: Str = "") -> Printed {

@@ -34,6 +34,10 @@ fn looks_balanced(
 ) -> Bool {
   a = couples.filter_map(each => value_of(each.participant))
   b = couples.filter_map(each => value_of(each.partner))
+  values_look_balanced(a, b, limit, is_number)
+}
+
+pub fn values_look_balanced(a: [F64], b: [F64], limit: F64, is_number: Bool) -> Bool {
   if a.is_empty() or b.is_empty() { return false }
   look_alike(a, b, limit, is_number)
     and (not is_number or look_alike(ranks_of(a, a + b), ranks_of(b, a + b), limit, true))

@@ -6,8 +6,8 @@ pub data Listed { school: Text, participant: Text, partner: Text, status: Text }
 
 pub data Printed { exit_code: Int, report: Text, pairs_file: Text }
 
-pub fn Printed.listed(self) -> List<Listed> {
-  rows = csv.rows(@pairs_file, ',') catch _ { panic("the pairs file is valid CSV") }
+pub fn listed_in(pairs_file: Str) -> List<Listed> {
+  rows = csv.rows(pairs_file, ',') catch _ { panic("the pairs file is valid CSV") }
   rows[1..].map(row => Listed {
     school: row[0],
     participant: csv.unescape_formula(row[1]),
@@ -17,13 +17,17 @@ pub fn Printed.listed(self) -> List<Listed> {
 }
 
 // The lines under the title that begins this way, or no lines if there's no such section.
-pub fn Printed.section(self, title: Str) -> List<Text> {
-  for section in @report.split_text("\n\n") {
+pub fn section_of(report: Str, title: Str) -> List<Text> {
+  for section in report.split_text("\n\n") {
     if section.starts_with(title) { return section.lines()[1..].map(line => Text(line.trim())) }
   }
 
   []
 }
+
+pub fn Printed.listed(self) -> List<Listed> { listed_in(@pairs_file) }
+
+pub fn Printed.section(self, title: Str) -> List<Text> { section_of(@report, title) }
 
 pub fn numbers_in(line: Str) -> List<F64> {
   line.words().filter_map(word => word.trim_chars(ascii_set("(),.:")).to_float())

@@ -1,5 +1,5 @@
 import ./made_up
-import ./printed { Printed }
+import ./printed
 import ./standards { fewest_pairs }
 
 fn matching_report(rows: Str) -> Text {
@@ -182,11 +182,11 @@ test "in any unit, the difference and the backgrounds' averages are shown to two
 
   input = study.parse(rows, made_up.columns)
   text = of_analysis(input.roster, analysis.analyze(input, fewest_pairs), fewest_pairs)
-  output = Printed { exit_code: 0, report: text, pairs_file: "" }
   difference = unit * F64(gainers) / 40.0
-  expect printed.numbers_in(output.section("Outcome")[1])[0].is_near(difference, 0.05 * difference)
+  expect printed.numbers_in(printed.section_of(text, "Outcome")[1])[0]
+    .is_near(difference, 0.05 * difference)
 
-  priors = printed.numbers_in(output.section("Backgrounds")[2])
+  priors = printed.numbers_in(printed.section_of(text, "Backgrounds")[2])
   for column in [0, 1, 3, 4] { expect priors[column].is_near(1.5 * unit, 0.05 * unit) }
 }
 

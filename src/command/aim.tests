@@ -3,7 +3,8 @@ import random
 import server/scenarios { read_file }
 import ../drawn { Drawn }
 import ../main {
-  case_file, expect_report, run_on, small_club, small_club_with_blanks, small_options, with_tool,
+  case_file, expect_report, read_pairs, run_on, small_club, small_club_with_blanks, small_options,
+  with_tool,
 }
 import ../matching
 import ../plain { Couple }
@@ -13,18 +14,13 @@ import ./estimate { expect_estimate_from, expect_hidden_bias, expect_plain_outco
 import ./pairing { expect_counts_agree, expect_true_statuses }
 import ./withholding { expect_plain_verdict }
 
-fn dropped_in(pairs_name: Str) -> List<Text> {
-  pairs_file = read_file(pairs_name) else panic("the file was written")
-  listed = Printed { exit_code: 0, report: "", pairs_file }.listed()
-  listed.filter(row => row.status == "dropped").map(row => row.participant)
-}
-
 test "--aim rescues a study that dropping the farthest pairs loses" with scenarios {
   with_tool(() => {
     small = small_club.utf8_lossy()
     expect_report(small, small_options, "small_unaimed.txt", 1)
     expect_report(small, "{small_options} --aim --pairs pairs.csv", "small.txt", 0)
-    expect dropped_in("pairs.csv") == ["p1", "p10"]
+    dropped = read_pairs("pairs.csv").filter(row => row.status == "dropped")
+    expect dropped.map(row => row.participant) == ["p1", "p10"]
   })
 }
 

@@ -2,7 +2,7 @@
 import random
 import server/scenarios { read_file, run_command }
 import ../drawn { Drawn }
-import ../main { case_file, club, expect_report, run_on, six_twins, with_tool }
+import ../main { case_file, club, expect_report, read_pairs, run_on, six_twins, with_tool }
 import ../printed { Printed }
 import ../standards { untightened }
 
@@ -46,9 +46,8 @@ test "two categories that mirror each other are equally close" with scenarios {
   // The second half of the file is the first with v0 and v1 swapped in c0. So k946_0 and k946_25
   // are equally close to the twins k946_8 and k946_33, and the first of each by hash pair up.
   with_tool(() => {
-    run = run_command("- -c c0 -c c1 -c c2 --pairs pairs.csv", input: case_file("mirrored.csv"))
-    pairs_file = read_file("pairs.csv") else panic("the file was written")
-    listed = Printed { exit_code: run.exit_code, report: run.stdout, pairs_file }.listed()
+    _ = run_command("- -c c0 -c c1 -c c2 --pairs pairs.csv", input: case_file("mirrored.csv"))
+    listed = read_pairs("pairs.csv")
     expect listed.any(row => row.participant == "k946_33" and row.partner == "k946_0")
   })
 }

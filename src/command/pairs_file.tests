@@ -4,9 +4,8 @@ import server/scenarios {
 }
 import ../made_up
 import ../main {
-  case_file, club, club_columns, club_report, expect_report, six_twins, tiny, with_tool,
+  case_file, club, club_columns, club_report, expect_report, read_pairs, six_twins, tiny, with_tool,
 }
-import ../printed { Printed }
 
 const pairs_header = "school,participant,likelihood,match,match_likelihood,status"
 const earlier_pairs = pairs_header + "\nOak,p9,0.5000,n9,0.5000,paired\n"
@@ -56,9 +55,7 @@ test "--pairs replaces an earlier list of pairs, or an empty file" with scenario
     )
 
     for name in ["old.csv", "empty.csv"] {
-      pairs_file = read_file(name) else panic("the file was written")
-      listed = Printed { exit_code: 0, report: "", pairs_file }.listed()
-      expect listed.map(row => row.participant + row.partner)
+      expect read_pairs(name).map(row => row.participant + row.partner)
         == ["p1n1", "p2n2", "p3n3", "p4n4", "p5n5", "p6n6"]
     }
   })
