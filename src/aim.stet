@@ -1,5 +1,5 @@
 // Finds the pairs that do the most to keep a measure out of balance.
-import big
+import big { Integer }
 import ./balance { Comparison, Verdict }
 import ./group { Group }
 import ./measure { Measure }
@@ -80,7 +80,7 @@ fn spread_scores(group: [Number]) -> List<i128> {
 
 // How far apart two groups' averages are in standard deviations, as an exact ratio. Floats would
 // tell equal gaps apart, such as those of one score in two units.
-type Gap { squared: big.Integer, variances: big.Integer }
+type Gap { squared: Integer, variances: Integer }
 
 fn gap_on(measure: Measure, first: Group, second: Group) -> Gap {
   scaled = Scaled(first.sums_on(measure), second.sums_on(measure))
