@@ -226,6 +226,8 @@ pub fn tighten(
         pairs.size
       }
 
+    // Without this, the claim takes a long search.
+    invariant drops_a_step(rounds, first.size, standard)
     invariant is_permutation(pairs, first)
     invariant every round in rounds { round.pair_count >= kept }
     invariant rounds.size == 0 or rounds[0].pair_count == pairs.size

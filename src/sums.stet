@@ -47,7 +47,7 @@ pub fn Sums.of_share(take values: ProofOnly<List<Number>>, count: Size, ones: In
   proved require is_yes_or_no(values), values.size == count, total(values) == 1_000_000 * ones
   claim result.values == old values
 
-  proof squares_of_share(values)
+  proof squares_of_share(values)  // Each value is its own square.
   sum = 1_000_000 * i128(ones)
   Sums { values, count, total: sum, squares: 1_000_000 * sum }
 }
